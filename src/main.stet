@@ -1,0 +1,57 @@
+// gentle-hint --listen HOST:PORT
+//
+// Answers each datagram that holds a picture logic puzzle with one that holds a hint. It keeps
+// nothing between datagrams, so a device that hears nothing just asks again.
+
+import cli
+import io
+import net
+import serving
+import tasks
+import ./reply
+
+// Any datagram is read, so that a puzzle that's too large gets a refusal and not silence.
+const max_datagram_size = 65_535
+
+data Options is cli.Cli {
+  listen: net.Address,  // where devices send their puzzles
+}
+
+data Datagram { sender: net.Peer, bytes: List<u8> }
+
+fn next_datagram(socket: net.Socket) -> tasks.Next<Datagram> {
+  var bytes = List<u8>()
+  match Udp.receive(socket, edit bytes, max_datagram_size) {
+    :ok(_, sender) => :ok(Datagram { sender, bytes })
+    :refused | :timed_out => :not_yet
+    :closed | :canceled | :malformed => :done
+  }
+}
+
+fn answer(socket: net.Socket, datagram: Datagram) {
+  bytes = reply.to(datagram.bytes) else return
+
+  // A reply that can't be sent is like one that's lost on the way.
+  _ = Udp.reply(socket, datagram.sender, bytes)
+}
+
+// Gives each datagram a task, so that a panic costs only that reply. Returns true if it was
+// canceled, and false if the socket failed.
+fn serve(socket: net.Socket) -> Bool {
+  tasks.workers<Datagram>(
+    limits: tasks.request_limits,
+    () => next_datagram(socket),
+    datagram => answer(socket, datagram),
+  )
+  tasks.is_canceled()
+}
+
+fn main() -> u8 {
+  Options { listen: address } = cli.read<Options>("gentle-hint")
+  _serving = serving.begin()
+  socket = net.listen_udp(address.host, address.port)
+  port = LocalPort.of_socket(socket) else return io.report(1, "gentle-hint: the socket failed")
+  Console.line("listening on {address.line_with_port(port)}")
+  was_told_to_stop = tasks.cancel_when(() => serve(socket), () => { _ = Signal.wait_for_term() })
+  if was_told_to_stop { 0 } else { io.report(1, "gentle-hint: the socket failed") }
+}
