@@ -1,0 +1,41 @@
+// A whole grid, and the lines that it's made of.
+
+import ./line { Length, Line, Mark, Position, max_size }
+
+pub table Axis | code: u8 {
+  row          | 0
+  column       | 1
+}
+
+pub data LineId { axis: Axis, index: Position }
+
+// `marks` has a list for each row.
+pub data Puzzle {
+  row_clues: List<List<Length>>,
+  column_clues: List<List<Length>>,
+  marks: List<List<Mark>>,
+}
+  where row_clues.size <= max_size
+    and column_clues.size <= max_size
+    and marks.size == row_clues.size
+    and every row in marks { row.size == column_clues.size }
+
+pub spec fn Puzzle.has(self, id: LineId) -> Bool {
+  id.index < if id.axis is :row { @row_clues.size } else { @column_clues.size }
+}
+
+// Lists the rows from the top, and then the columns from the left.
+pub fn Puzzle.line_ids(self) -> List<LineId> {
+  claim every id: LineId { result.has(id) == @has(id) }
+
+  rows = List.filled_by(@row_clues.size, index => LineId { axis: :row, index })
+  columns = List.filled_by(@column_clues.size, index => LineId { axis: :column, index })
+  rows + columns
+}
+
+pub fn Puzzle.line(self, id: LineId) -> Line {
+  match id.axis {
+    :row => Line { clue: @row_clues[id.index], marks: @marks[id.index] }
+    :column => Line { clue: @column_clues[id.index], marks: @marks.map(row => row[id.index]) }
+  }
+}
