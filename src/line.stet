@@ -14,6 +14,19 @@ pub table Mark | code: u8 {
   crossed      | 2
 }
 
+// What a cell is in the finished picture.
+pub table Value | code: u8 {
+  shaded        | 1
+  blank         | 2
+}
+
+pub table allows(mark: Mark, value: Value) -> Bool {
+  :unknown | _       => true
+  :shaded  | :shaded => true
+  :crossed | :blank  => true
+  _        | _       => false
+}
+
 pub data Line { clue: List<Length>, marks: List<Mark> } where marks.size <= max_size
 
 // Returns how many cells the runs take, with a single blank between each two.
