@@ -29,6 +29,36 @@ pub table allows(mark: Mark, value: Value) -> Bool {
 
 pub data Line { clue: List<Length>, marks: List<Mark> } where marks.size <= max_size
 
+// The lengths of the shaded runs in `values`, if `open` shaded cells come just before them.
+pub spec fn runs_of(values: [Value], open: Int) -> [Int] {
+  closed: [Int] = if open > 0 { [open] } else { [] }
+  if values.size == 0 { return closed }
+  if values[0] is :shaded {
+    runs_of(values[1..], open + 1)
+  } else {
+    closed + runs_of(values[1..], 0)
+  }
+}
+
+pub spec fn keeps_marks(marks: [Mark], values: [Value]) -> Bool {
+  values.size == marks.size and every at in 0..marks.size {
+    marks[at] != if values[at] is :shaded { Mark.crossed } else { Mark.shaded }
+  }
+}
+
+// The rule of the puzzle. Every claim about hints comes down to this.
+pub spec fn Line.has_solution(self, values: [Value]) -> Bool {
+  keeps_marks(@marks, values) and runs_of(values, 0) == @clue
+}
+
+pub spec fn Line.can_be_finished(self) -> Bool {
+  any values: List<Value> { @has_solution(values) }
+}
+
+pub spec fn Line.can_have(self, at: Int, value: Value) -> Bool {
+  any values: List<Value> { @has_solution(values) and values.get(at) == value }
+}
+
 // Returns how many cells the runs take, with a single blank between each two.
 pub fn room_needed(runs: [Length]) -> Int {
   if runs.is_empty() { 0 } else { runs.sum(run => run + 1) - 1 }

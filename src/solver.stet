@@ -5,7 +5,9 @@
 // first *place*, may linger at any blank, and has to get to the end of the last run. A cell can
 // have a value if some place with that value can be both reached and finished from.
 
-import ./line { Length, Line, Mark, Value, allows }
+part proofs/solver
+
+import ./line { Length, Line, Mark, Value, allows, keeps_marks, runs_of }
 
 pub data Cell { can_be_shaded: Bool, can_be_blank: Bool }
 
@@ -13,21 +15,55 @@ pub fn Cell.forced_value(self) -> Value? {
   if not @can_be_blank { :shaded } else if not @can_be_shaded { :blank } else { none }
 }
 
+pub spec fn describes(cells: [Cell], line: Line) -> Bool {
+  cells.size == line.marks.size and every at, cell in cells {
+    cell.can_be_shaded == line.can_have(at, :shaded)
+      and cell.can_be_blank == line.can_have(at, :blank)
+  }
+}
+
 // Returns none if the marks contradict the clue.
 pub fn solve(line: Line) -> List<Cell>? {
+  claim (result is not none) == line.can_be_finished()
+  claim if result is some(cells) { describes(cells, line) }
+
   pattern = pattern_of(line.clue)
   finishes = finish_table(pattern, line.marks)
+  proof walks_decide_line(line, pattern)
   if not finishes[0][0] { return none }
 
   reaches = reach_table(pattern, line.marks)
-  List.filled_by(line.marks.size, at => cell_of(pattern, reaches[at + 1], finishes[at + 1]))
+  var cells = List<Cell>()
+  for at in 0..line.marks.size {
+    invariant cells.size == at
+    invariant every done, cell in cells {
+      cell.can_be_shaded == line.can_have(done, :shaded)
+        and cell.can_be_blank == line.can_have(done, :blank)
+    }
+
+    proof walks_decide_cell(line, pattern, at, :shaded)
+    proof walks_decide_cell(line, pattern, at, :blank)
+    cell = cell_of(pattern, reaches[at + 1], finishes[at + 1])
+    prove cell.can_be_shaded == can_walk_through(pattern, line.marks, at, :shaded)
+    prove cell.can_be_blank == can_walk_through(pattern, line.marks, at, :blank)
+    cells.push(cell)
+  }
+
+  cells
 }
 
 fn pattern_of(clue: [Length]) -> List<Value> {
+  claim is_pattern(result) and runs_of(result[1..], 0) == clue
+
   var pattern: List<Value> = [:blank]
-  for run in clue {
+  for done, run in clue {
+    invariant is_pattern(pattern) and runs_of(pattern, 0) == clue[..done]
+
+    proof adds_run(pattern, 0, List.filled(run, Value.shaded))
+    spec before = pattern
     pattern.grow_by(run, :shaded)
     pattern.push(:blank)
+    prove pattern == before + List.filled(run, Value.shaded) + [Value.blank]
   }
 
   pattern
@@ -35,8 +71,14 @@ fn pattern_of(clue: [Length]) -> List<Value> {
 
 // `result[done][place]` says whether a walk can be at that place after that many cells.
 fn reach_table(pattern: [Value], marks: [Mark]) -> List<List<Bool>> {
+  claim result.size == marks.size + 1
+  claim every done, row in result { is_reach_row(row, pattern, marks, done) }
+
   var rows: List<List<Bool>> = [List.filled_by(pattern.size, place => place == 0)]
   for done, mark in marks {
+    invariant rows.size == done + 1
+    invariant every at, each in rows { is_reach_row(each, pattern, marks, at) }
+
     before = rows[done]
     row = List.filled_by(pattern.size, place => {
       lingers = pattern[place] is :blank and before[place]
@@ -52,9 +94,15 @@ fn reach_table(pattern: [Value], marks: [Mark]) -> List<List<Bool>> {
 
 // `result[done][place]` says whether a walk that's at that place after that many cells can finish.
 fn finish_table(pattern: [Value], marks: [Mark]) -> List<List<Bool>> {
+  claim result.size == marks.size + 1
+  claim every done, row in result { is_finish_row(row, pattern, marks, done) }
+
   var rows = List.filled(marks.size + 1, List<Bool>())
   rows[marks.size] = List.filled_by(pattern.size, place => place >= pattern.size - 2)
   for done in reverse 0..marks.size {
+    invariant rows.size == marks.size + 1
+    invariant every at in done..=marks.size { is_finish_row(rows[at], pattern, marks, at) }
+
     mark = marks[done]
     after = rows[done + 1]
     row = List.filled_by(pattern.size, place => {
@@ -70,13 +118,20 @@ fn finish_table(pattern: [Value], marks: [Mark]) -> List<List<Bool>> {
 }
 
 fn cell_of(pattern: [Value], reaches: [Bool], finishes: [Bool]) -> Cell {
-  var places = List<Size>()
-  for place in 0..pattern.size {
-    if reaches[place] and finishes[place] { places.push(place) }
+  require reaches.size == pattern.size, finishes.size == pattern.size
+  claim result.can_be_shaded == any place in 0..pattern.size {
+    reaches[place] and finishes[place] and pattern[place] is :shaded
   }
 
-  Cell {
-    can_be_shaded: places.any(place => pattern[place] is :shaded),
-    can_be_blank: places.any(place => pattern[place] is :blank),
+  claim result.can_be_blank == any place in 0..pattern.size {
+    reaches[place] and finishes[place] and pattern[place] is :blank
   }
+
+  var can_be_shaded = false, can_be_blank = false
+  for place, value in pattern {
+    if not (reaches[place] and finishes[place]) { continue }
+    if value is :shaded { can_be_shaded = true } else { can_be_blank = true }
+  }
+
+  Cell { can_be_shaded, can_be_blank }
 }
