@@ -8,6 +8,13 @@ pub type Length = Int where 1 <= it <= max_size
 // Where a line is in the grid, or a cell is in its line, counted from the top or the left.
 pub type Position = Int where 0 <= it < max_size
 
+pub type Count = Int where 0 <= it <= max_size
+
+// The cells from `start` up to `end`, which is left out.
+pub data Span { start: Count, end: Count } where start <= end
+
+pub fn Span.size(self) -> Count { @end - @start }
+
 pub table Mark | code: u8 {
   unknown      | 0
   shaded       | 1
@@ -58,6 +65,23 @@ pub spec fn Line.can_be_finished(self) -> Bool {
 pub spec fn Line.can_have(self, at: Int, value: Value) -> Bool {
   any values: List<Value> { @has_solution(values) and values.get(at) == value }
 }
+
+// Lists each unbroken group of shaded marks. A block may be only a part of its run.
+pub fn shaded_blocks(marks: [Mark]) -> List<Span> {
+  var blocks = List<Span>(), start = 0
+  for at, mark in marks {
+    if mark is not :shaded {
+      start = at + 1
+    } else if marks.get(at + 1) != Mark.shaded {
+      blocks.push(Span { start, end: at + 1 })
+    }
+  }
+
+  blocks
+}
+
+// Many players never cross out their blanks, so only the shaded marks count.
+pub fn Line.shows_clue(self) -> Bool { shaded_blocks(@marks).map(block => block.size()) == @clue }
 
 // Returns how many cells the runs take, with a single blank between each two.
 pub fn room_needed(runs: [Length]) -> Int {
