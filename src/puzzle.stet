@@ -20,7 +20,7 @@ pub data Puzzle {
     and marks.size == row_clues.size
     and every row in marks { row.size == column_clues.size }
 
-pub spec fn Puzzle.has(self, id: LineId) -> Bool {
+pub fn Puzzle.has(self, id: LineId) -> Bool {
   id.index < if id.axis is :row { @row_clues.size } else { @column_clues.size }
 }
 
@@ -34,6 +34,9 @@ pub fn Puzzle.line_ids(self) -> List<LineId> {
 }
 
 pub fn Puzzle.line(self, id: LineId) -> Line {
+  require @has(id)
+  claim never panics
+
   match id.axis {
     :row => Line { clue: @row_clues[id.index], marks: @marks[id.index] }
     :column => Line { clue: @column_clues[id.index], marks: @marks.map(row => row[id.index]) }

@@ -3,10 +3,12 @@
 import ./advice { Advice, advise }
 import ./puzzle { LineId }
 import ./request { Detail }
+import ./step { Reveal }
 
 const magic = "OGH!"
 
 table Status    | code: u8 {
+  hint          | 0
   contradiction | 1
   solved        | 2
   stuck         | 3
@@ -22,7 +24,14 @@ fn header(id: u32, status: Status) -> List<u8> {
 // Returns none for anything but a request. Two servers that refused each other's replies would
 // never stop.
 pub fn to(datagram: [u8]) -> List<u8>? {
+  claim (result is not none) == (datagram.size >= 12 and datagram.starts_with("OGH?"))
   claim if result is some(bytes) { bytes.size <= datagram.size }
+  claim if result is some(bytes) and request.decode(datagram) returns asked {
+    tells(bytes, advise(asked.puzzle), asked.detail)
+  }
+
+  // Whatever else a request for a nudge holds, its reply has no room for more than a line's name.
+  claim if result is some(bytes) and datagram.get(9) == 0 { bytes.size <= 12 }
 
   id = try request.id_of(datagram)
   asked = request.decode(datagram) catch refusal { return header(id, :refused) + [refusal.code] }
@@ -30,16 +39,72 @@ pub fn to(datagram: [u8]) -> List<u8>? {
 }
 
 fn encode(id: u32, advice: Advice, detail: Detail) -> List<u8> {
+  claim result.size <= request.min_size
+  claim tells(result, advice, detail)
+
   match advice {
-    :contradiction(line, fault) => {
-      nudge = naming_line(id, :contradiction, line)
-      if detail is :nudge { nudge } else { nudge + [fault.code()] }
-    }
+    :hint(line, step) =>
+      header(id, :hint) + about_line(line, detail, step.technique.code, step.reveals)
+    :contradiction(line, fault) =>
+      header(id, :contradiction) + about_line(line, detail, fault.code(), [])
     :solved => header(id, :solved)
     :stuck => header(id, :stuck)
   }
 }
 
-fn naming_line(id: u32, status: Status, line: LineId) -> List<u8> {
-  header(id, status) + [line.axis.code, u8(line.index)]
+fn about_line(line: LineId, detail: Detail, reason_code: u8, reveals: [Reveal]) -> List<u8> {
+  name: List<u8> = [line.axis.code, u8(line.index)]
+  match detail {
+    // Even the technique is left out, since most of them only ever shade or only ever cross.
+    :nudge => name
+    :explanation => name + [reason_code] + cell_list([])
+    :cells => name + [reason_code] + cell_list(reveals)
+  }
+}
+
+fn cell_list(reveals: [Reveal]) -> List<u8> {
+  claim result.size == 1 + 2 * reveals.size and lists_cells(result, 0, reveals)
+
+  var bytes: List<u8> = [u8(reveals.size)]
+  for done, cell in reveals {
+    invariant bytes.size == 1 + 2 * done and bytes[0] == reveals.size
+    invariant every at in 0..done {
+      bytes[1 + 2 * at] == reveals[at].at and bytes[2 + 2 * at] == reveals[at].value.code
+    }
+
+    bytes.push(u8(cell.at))
+    bytes.push(cell.value.code)
+  }
+
+  bytes
+}
+
+// What a device finds in a reply, at the offsets that the protocol gives.
+spec fn tells(bytes: [u8], advice: Advice, detail: Detail) -> Bool {
+  bytes.size >= 10 and match advice {
+    :hint(line, step) => bytes[9] == 0 and tells_of_line(bytes, line, detail, step.reveals)
+    :contradiction(line, _) => bytes[9] == 1 and tells_of_line(bytes, line, detail, [])
+    :solved => bytes[9] == 2 and bytes.size == 10
+    :stuck => bytes[9] == 3 and bytes.size == 10
+  }
+}
+
+spec fn tells_of_line(bytes: [u8], line: LineId, detail: Detail, reveals: [Reveal]) -> Bool {
+  bytes.size >= 12
+    and bytes[10] == (if line.axis is :row { 0 } else { 1 })
+    and bytes[11] == line.index
+    and match detail {
+      :nudge => bytes.size == 12
+      :explanation => lists_cells(bytes, 13, [])
+      :cells => lists_cells(bytes, 13, reveals)
+    }
+}
+
+spec fn lists_cells(bytes: [u8], offset: Size, reveals: [Reveal]) -> Bool {
+  bytes.size > offset + 2 * reveals.size
+    and bytes[offset] == reveals.size
+    and every index, cell in reveals {
+      bytes[offset + 1 + 2 * index] == cell.at
+        and bytes[offset + 2 + 2 * index] == if cell.value is :shaded { 1 } else { 2 }
+    }
 }

@@ -1,0 +1,81 @@
+// Picks the easiest step in one line.
+
+import ./line { Line, Position, Value, max_size }
+import ./solver { Cell, describes }
+import ./technique { Reason, Study, Technique }
+
+pub data Reveal { at: Position, value: Value }
+
+pub data Step { technique: Technique, reason: Reason, reveals: List<Reveal> }
+  where 1 <= reveals.size <= max_size
+
+// The cell has no mark yet, and it has this value however the line is finished.
+pub spec fn follows(line: Line, at: Int, value: Value) -> Bool {
+  line.marks.get(at) is some(:unknown) and every values: List<Value> {
+    if line.has_solution(values) { values.get(at) == value }
+  }
+}
+
+pub spec fn gives_nothing(line: Line) -> Bool {
+  every at in 0..line.marks.size {
+    not follows(line, at, :shaded) and not follows(line, at, :blank)
+  }
+}
+
+pub spec fn Step.follows_from(self, line: Line) -> Bool {
+  every cell in @reveals { follows(line, cell.at, cell.value) }
+}
+
+pub fn easiest(line: Line, cells: [Cell]) -> Step? {
+  proved require line.can_be_finished(), describes(cells, line)
+  claim if result is some(step) { step.follows_from(line) } else { gives_nothing(line) }
+
+  forced = forced_cells(line, cells)
+  if forced.is_empty() { return none }
+
+  study = Study(line, cells)
+  for technique in Technique.all {
+    if step_by(technique, study, forced) is some(step) { return step }
+  }
+
+  panic("trial explains any forced cell")
+}
+
+fn forced_cells(line: Line, cells: [Cell]) -> List<Reveal> {
+  proved require line.can_be_finished(), describes(cells, line)
+  claim every cell in result { follows(line, cell.at, cell.value) }
+  claim if result.is_empty() { gives_nothing(line) }
+
+  var forced = List<Reveal>()
+  for at, cell in cells {
+    invariant every each in forced { follows(line, each.at, each.value) }
+    invariant if forced.is_empty() {
+      every seen in 0..at {
+        not follows(line, seen, :shaded) and not follows(line, seen, :blank)
+      }
+    }
+
+    if line.marks[at] is :unknown and cell.forced_value() is some(value) {
+      forced.push(Reveal { at, value })
+    }
+  }
+
+  forced
+}
+
+// A technique only chooses among the forced cells, so a slip in one can't reveal a wrong cell.
+fn step_by(technique: Technique, study: Study, forced: [Reveal]) -> Step? {
+  claim if result is some(step) {
+    every cell in step.reveals { forced.has(cell) }
+  }
+
+  var reason: Reason? = none, reveals = List<Reveal>()
+  for cell in forced {
+    deduction = study.deduce(technique, cell.at) else continue
+    if deduction.value != cell.value { panic("a technique disagrees with the solver") }
+    if reason is none { reason = deduction.reason }
+    if reason == deduction.reason { reveals.push(cell) }
+  }
+
+  Step { technique, reason: try reason, reveals }
+}
