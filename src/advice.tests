@@ -19,3 +19,18 @@ test "a puzzle is solved once its runs are shaded, with or without crosses" {
 test "if no single line gives anything, the player is told so" {
   expect advise(puzzle_of("#x x#", ".. ..")) == :stuck
 }
+
+fn hint(picture: Str, marks: Str) -> Text {
+  :hint(id, found) = advise(puzzle_of(picture, marks)) else panic("there was no hint")
+  "{id.axis.name} {id.index} {found.technique.name}"
+}
+
+test "the easiest technique wins, wherever its line is" {
+  expect hint("##x x#x", "... ...") == "column 2 empty_clue"
+  expect hint("##x x##", "... ...") == "column 1 exact_fit"
+}
+
+test "of equally easy lines, rows come before columns, and then the first wins" {
+  expect hint("## ##", ".. ..") == "row 0 exact_fit"
+  expect hint("## ##", "## ..") == "row 1 exact_fit"
+}

@@ -24,6 +24,6 @@ test "a nudge is the same whether the cell is to be shaded or crossed" {
 }
 
 test "only the fullest hint lists cells" {
-  expect ask("x#", "x.", 1) == [0, 0, 0, 13, 0]
-  expect ask("x#", "x.", 2) == [0, 0, 0, 13, 1, 1, 1]
+  expect ask("x#", "x.", 1) == [0, 0, 0, 3, 0]
+  expect ask("x#", "x.", 2) == [0, 0, 0, 3, 1, 1, 1]
 }

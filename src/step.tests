@@ -19,4 +19,25 @@ test "a line that gives nothing new has no step" {
   expect hint([1, 1], "#x#") is none
 }
 
+test "counting settles a whole line" {
+  expect hint([], ".x.") == "empty_clue x.x"
+  expect hint([2, 1], ".##..#.") == "all_shaded x..xx.x"
+  expect hint([2, 1], "..xx.") == "no_spare_cells ##..#"
+}
+
+test "runs that fit exactly are filled in, once the finished ones are ticked off" {
+  expect hint([3, 1], ".....") == "exact_fit ###x#"
+  expect hint([1, 2, 1], "x#x....x") == "exact_fit ...##x#."
+}
+
+test "a run at an edge is finished, one edge at a time" {
+  expect hint([3, 2], "#.......#") == "edge_run .##x....."
+  expect hint([3, 2], ".......#x") == "edge_run .....x#.."
+}
+
+test "overlap takes one run at a time" {
+  expect hint([4, 3], "..........") == "overlap ..##......"
+  expect hint([4, 3], "..##......") == "overlap .......#.."
+}
+
 test "a trial settles one cell" { expect hint([1, 2], "..#...") == "trial .x...." }
