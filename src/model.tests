@@ -20,14 +20,8 @@ fn fillings(marks: [Mark], choices: [Mark]) -> List<List<Mark>> {
   found
 }
 
-// The first has its runs as early as they can be, and the last has them as late.
 pub fn solutions(line: Line) -> List<List<Mark>> {
   fillings(line.marks, [:shaded, :crossed]).filter(filled => clue_of(filled) == line.clue)
-}
-
-// Returns the mark that all the solutions agree on, or `:unknown` if they differ.
-pub fn agreed_mark(found: [List<Mark>], at: Int) -> Mark {
-  if found.all(each => each[at] == found[0][at]) { found[0][at] } else { :unknown }
 }
 
 // Pairs every clue that fits with every set of marks, right or wrong.

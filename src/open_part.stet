@@ -29,8 +29,10 @@ pub fn of(line: Line) -> OpenPart {
   OpenPart { span: Span { start, end }, runs }
 }
 
+pub fn OpenPart.lengths(self) -> List<Length> { @runs.map(run => run.length) }
+
 // Returns how far the runs could slide, if there were no marks among them.
-pub fn OpenPart.slack(self) -> Count { @span.size() - room_needed(@runs.map(run => run.length)) }
+pub fn OpenPart.slack(self) -> Count { @span.size() - room_needed(@lengths()) }
 
 pub fn OpenPart.outermost_run(self, side: Side) -> Run? {
   if side is :start { @runs.first() } else { @runs.last() }

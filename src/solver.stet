@@ -9,7 +9,11 @@ part proofs/solver
 
 import ./line { Length, Line, Mark, Value, allows, keeps_marks, runs_of }
 
-pub data Cell { can_be_shaded: Bool, can_be_blank: Bool }
+// One of the clue's runs, or the blanks before, between or after them.
+pub type Section = run(index: Size) | gap(runs_before: Size)
+
+// `always_in` is the cell's section, if that's the same in every arrangement.
+pub data Cell { can_be_shaded: Bool, can_be_blank: Bool, always_in: Section? }
 
 pub fn Cell.forced_value(self) -> Value? {
   if not @can_be_blank { :shaded } else if not @can_be_shaded { :blank } else { none }
@@ -127,11 +131,14 @@ fn cell_of(pattern: [Value], reaches: [Bool], finishes: [Bool]) -> Cell {
     reaches[place] and finishes[place] and pattern[place] is :blank
   }
 
-  var can_be_shaded = false, can_be_blank = false
+  var can_be_shaded = false, can_be_blank = false, runs_before = 0, sections = List<Section>()
   for place, value in pattern {
+    if place > 0 and value is :blank { runs_before += 1 }
     if not (reaches[place] and finishes[place]) { continue }
     if value is :shaded { can_be_shaded = true } else { can_be_blank = true }
+    section: Section = if value is :shaded { :run(runs_before) } else { :gap(runs_before) }
+    if sections.last() != section { sections.push(section) }
   }
 
-  Cell { can_be_shaded, can_be_blank }
+  Cell { can_be_shaded, can_be_blank, always_in: if sections is [only] { only } else { none } }
 }

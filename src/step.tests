@@ -40,4 +40,27 @@ test "overlap takes one run at a time" {
   expect hint([4, 3], "..##......") == "overlap .......#.."
 }
 
+test "the longest run that's left is closed at both ends" {
+  expect hint([3, 1, 2, 1], "###x....##....") == "longest_run .......x..x..."
+}
+
+test "a gap that no run fits is crossed out, one gap at a time" {
+  expect hint([3], "..x......x.") == "small_gap xx........."
+}
+
+test "a shaded cell near an edge is extended inward" {
+  expect hint([4], ".#........") == "near_edge ..##......"
+  expect hint([1, 4], "...........#.x") == "near_edge .........##..."
+}
+
+test "blocks that would be too long together are kept apart" {
+  expect hint([2, 2], "...#.#...") == "keep_apart ....x...."
+}
+
+test "marks that hem a run in show where it must be, and where none can be" {
+  expect hint([4], "....#.#....") == "squeezed_run .....#....."
+  expect hint([3], "....#.....") == "out_of_reach xx........"
+  expect hint([2, 2], ".#.....#.") == "out_of_reach ...xxx..."
+}
+
 test "a trial settles one cell" { expect hint([1, 2], "..#...") == "trial .x...." }

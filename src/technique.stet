@@ -1,7 +1,7 @@
 // The ways in which a person works out a cell. The solver says what is true of a line, and these
 // say how someone could see it.
 
-import ./line { Count, Line, Position, Span, Value }
+import ./line { Count, Length, Line, Mark, Position, Span, Value }
 import ./open_part { OpenPart, Run, Side }
 import ./solver { Cell }
 
@@ -13,6 +13,12 @@ pub table Technique | code: u8 {
   no_spare_cells    | 4
   edge_run          | 5
   overlap           | 6
+  longest_run       | 7
+  small_gap         | 8
+  near_edge         | 9
+  keep_apart        | 10
+  squeezed_run      | 11
+  out_of_reach      | 12
   trial             | 13
 }
 
@@ -25,6 +31,12 @@ pub type Reason =
   | no_spare_cells(total: Count)
   | edge_run(run: Run, side: Side, shaded: Position)
   | overlap(run: Run, open: Span, slack: Count)
+  | longest_run(block: Span)
+  | small_gap(gap: Span, shortest_run: Length)
+  | near_edge(run: Run, side: Side, shaded: Position)
+  | keep_apart(joined: Span, longest_run: Length)
+  | squeezed_run(run: Run)
+  | out_of_reach(after: Run?, before: Run?)
   | trial(cell: Position)
 
 pub data Deduction { value: Value, reason: Reason }
@@ -50,6 +62,12 @@ pub fn Study.deduce(self, technique: Technique, at: Position) -> Deduction? {
     :no_spare_cells => @no_spare_cells()
     :edge_run => @edge_run(:start, at) else @edge_run(:end, at)
     :overlap => shade(:overlap(try @run_overlapping(at), @open.span, @open.slack()))
+    :longest_run => @longest_run(at)
+    :small_gap => @small_gap(at)
+    :near_edge => @near_edge(:start, at) else @near_edge(:end, at)
+    :keep_apart => @keep_apart(at)
+    :squeezed_run => @squeezed_run(at)
+    :out_of_reach => @out_of_reach(at)
     :trial => Deduction { value: try @cells[at].forced_value(), reason: :trial(at) }
   }
 }
@@ -98,4 +116,73 @@ fn Study.run_overlapping(self, at: Position) -> Run? {
   }
 
   none
+}
+
+// A block that's as long as the longest run can't grow.
+fn Study.longest_run(self, at: Position) -> Deduction? {
+  longest = try @open.lengths().max()
+  joined = @spread(at, mark => mark is :shaded)
+  for block in [Span { start: joined.start, end: at }, Span { start: at + 1, end: joined.end }] {
+    if block.size() == longest { return cross(:longest_run(block)) }
+  }
+
+  none
+}
+
+fn Study.small_gap(self, at: Position) -> Deduction? {
+  shortest = try @open.lengths().min()
+  gap = @spread(at, mark => mark is not :crossed)
+  if gap.size() < shortest { cross(:small_gap(gap, shortest)) } else { none }
+}
+
+// If the outermost run can't fit outside a shaded cell, it covers that cell, and goes on at least
+// as far as it would from the edge.
+fn Study.near_edge(self, side: Side, at: Position) -> Deduction? {
+  run = try @open.outermost_run(side)
+  outside = @open.cells_outside(side, at)
+  if outside.size() >= run.length { return none }
+
+  marks = @line.marks[outside.start..outside.end]
+  outermost = if side is :start {
+    marks.find(:shaded)
+  } else {
+    marks.find_last_where(mark => mark is :shaded)
+  }
+
+  shade(:near_edge(run, side, outside.start + (try outermost)))
+}
+
+fn Study.keep_apart(self, at: Position) -> Deduction? {
+  longest = try @open.lengths().max()
+  joined = @spread(at, mark => mark is :shaded)
+  is_between_blocks = joined.start < at < joined.end - 1
+  if is_between_blocks and joined.size() > longest {
+    cross(:keep_apart(joined, longest))
+  } else {
+    none
+  }
+}
+
+// This is overlap again, but the marks limit how far the run can slide.
+fn Study.squeezed_run(self, at: Position) -> Deduction? {
+  some(:run(index)) = @cells[at].always_in else return none
+  shade(:squeezed_run(Run { index, length: @line.clue[index] }))
+}
+
+fn Study.out_of_reach(self, at: Position) -> Deduction? {
+  some(:gap(runs_before)) = @cells[at].always_in else return none
+  cross(:out_of_reach(@run_at(runs_before - 1), @run_at(runs_before)))
+}
+
+fn Study.run_at(self, index: Int) -> Run? {
+  length = try @line.clue.get(index)
+  Run { index, length }
+}
+
+// Grows a span from the cell at `at`, in both directions, for as long as the marks are included.
+fn Study.spread(self, at: Position, includes: fn(Mark) -> Bool) -> Span {
+  var start: Int = at, end = at + 1
+  while @line.marks.get(start - 1) is some(mark) and includes(mark) { start -= 1 }
+  while @line.marks.get(end) is some(mark) and includes(mark) { end += 1 }
+  Span { start, end }
 }

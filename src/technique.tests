@@ -1,20 +1,49 @@
+import random
+import ./device { clue_of }
 import ./model
 
 // A step only reveals what the solver confirms, so this is what shows that the reasons are sound.
-test "on every short line, each technique's own conclusions are true" {
-  for line in model.every_line(each(1..=6)) {
-    cells = solver.solve(line) else continue
-    if not line.marks.has(:unknown) { continue }
+fn expect_sound_reasons(line: Line) {
+  cells = solver.solve(line) else return
+  if not line.marks.has(:unknown) { return }
 
-    solutions = model.solutions(line)
-    study = Study(line, cells)
-    for at, mark in line.marks {
-      if mark is not :unknown { continue }
-      for technique in Technique.all {
-        deduction = study.deduce(technique, at) else continue
-        expect model.agreed_mark(solutions, at)
-          == if deduction.value is :shaded { :shaded } else { :crossed }
+  solutions = model.solutions(line)
+  study = Study(line, cells)
+  for at, mark in line.marks {
+    if mark is not :unknown { continue }
+    for technique in Technique.all {
+      deduction = study.deduce(technique, at) else continue
+      concluded: Mark = if deduction.value is :shaded { :shaded } else { :crossed }
+      for solution in solutions {
+        expect solution[at] == concluded and names_right_runs(deduction.reason, solution, at)
       }
     }
+  }
+}
+
+fn names_right_runs(reason: Reason, solution: [Mark], at: Position) -> Bool {
+  clue = clue_of(solution)
+  begun = clue_of(solution[..at + 1]).size
+  latest = clue.get(begun - 1).map(length => Run { index: begun - 1, length })
+  next = clue.get(begun).map(length => Run { index: begun, length })
+  match reason {
+    :overlap(run, _, _) | :squeezed_run(run) => latest == run
+    :edge_run(run, _, shaded) | :near_edge(run, _, shaded) =>
+      solution[shaded] is :shaded and clue_of(solution[..shaded + 1]).size == run.index + 1
+    :out_of_reach(after, before) => after == latest and before == next
+    else => true
+  }
+}
+
+test "on every short line, each technique's own conclusions are true" {
+  for line in model.every_line(each(1..=6)) { expect_sound_reasons(line) }
+}
+
+test "they're true on longer lines too" {
+  var rng = random.new(2)
+  for _ in 0..1000 {
+    picture = List.filled_by(rng.between(7, 13), _ => [Mark.shaded, Mark.crossed][rng.below(2)])
+    marks = picture.map(mark => if rng.chance(0.4) { mark } else { Mark.unknown })
+    expect_sound_reasons(Line { clue: clue_of(picture), marks })
   }
 }
