@@ -4,6 +4,7 @@ import ./advice { Advice, advise }
 import ./puzzle { LineId }
 import ./request { Detail }
 import ./step { Reveal }
+import ./wording
 
 const magic = "OGH!"
 
@@ -43,23 +44,29 @@ fn encode(id: u32, advice: Advice, detail: Detail) -> List<u8> {
   claim tells(result, advice, detail)
 
   match advice {
-    :hint(line, step) =>
-      header(id, :hint) + about_line(line, detail, step.technique.code, step.reveals)
-    :contradiction(line, fault) =>
-      header(id, :contradiction) + about_line(line, detail, fault.code(), [])
+    :hint(line, step) => {
+      text = wording.of_reason(step.reason, line.axis)
+      header(id, :hint) + about_line(line, detail, step.technique.code, step.reveals, text)
+    }
+    :contradiction(line, fault) => {
+      text = wording.of_fault(fault, line.axis)
+      header(id, :contradiction) + about_line(line, detail, fault.code(), [], text)
+    }
     :solved => header(id, :solved)
     :stuck => header(id, :stuck)
   }
 }
 
-fn about_line(line: LineId, detail: Detail, reason_code: u8, reveals: [Reveal]) -> List<u8> {
-  name: List<u8> = [line.axis.code, u8(line.index)]
-  match detail {
-    // Even the technique is left out, since most of them only ever shade or only ever cross.
-    :nudge => name
-    :explanation => name + [reason_code] + cell_list([])
-    :cells => name + [reason_code] + cell_list(reveals)
-  }
+fn about_line(line: LineId, detail: Detail, code: u8, reveals: [Reveal], text: Str) -> List<u8> {
+  var bytes: List<u8> = [line.axis.code, u8(line.index)]
+
+  // A nudge leaves out even the technique, since most of them only ever shade or only ever cross.
+  if detail is :nudge { return bytes }
+
+  bytes.push(code)
+  bytes.extend(if detail is :cells { cell_list(reveals) } else { cell_list([]) })
+  bytes.extend(text)
+  bytes
 }
 
 fn cell_list(reveals: [Reveal]) -> List<u8> {
