@@ -3,14 +3,26 @@ import random
 import ./advice { advise }
 import ./device { new_puzzle }
 import ./line { Mark }
-import ./technique { Technique }
+import ./puzzle { Puzzle }
+import ./solver
+import ./technique { Study, Technique }
+
+fn random_picture(edit rng: random.Rng) -> List<List<Mark>> {
+  width = rng.between(5, 16)
+  height = rng.between(5, 16)
+  density = [0.3, 0.5, 0.7][rng.below(3)]
+  List.filled_by(height, _ => {
+    List.filled_by(width, _ => if rng.chance(density) { Mark.shaded } else { Mark.crossed })
+  })
+}
 
 // Returns the techniques that it took, or none if the hints ran out before the puzzle was solved.
-fn play(picture: [List<Mark>]) -> List<Technique>? {
+fn play(picture: [List<Mark>], on_hint: fn(Puzzle, Technique)) -> List<Technique>? {
   var puzzle = new_puzzle(picture), used = List<Technique>()
   loop {
     match advise(puzzle) {
       :hint(id, step) => {
+        on_hint(puzzle, step.technique)
         used.push(step.technique)
         for cell in step.reveals {
           (row, column) = if id.axis is :row { (id.index, cell.at) } else { (cell.at, id.index) }
@@ -35,15 +47,30 @@ test "hints only ever lead to the picture, and every technique has its turn" {
 
   // It takes this many, since a grid seldom has nothing easier than a trial.
   for _ in 0..400 {
-    width = rng.between(5, 16)
-    height = rng.between(5, 16)
-    density = [0.3, 0.5, 0.7][rng.below(3)]
-    picture = List.filled_by(height, _ => {
-      List.filled_by(width, _ => if rng.chance(density) { Mark.shaded } else { Mark.crossed })
-    })
-
-    if play(picture) is some(techniques) { used.extend(techniques) }
+    if play(random_picture(edit rng), (_, _) => {}) is some(techniques) { used.extend(techniques) }
   }
 
   expect Technique.all.filter(technique => not used.has(technique)) == []
+}
+
+fn works_anywhere(technique: Technique, puzzle: Puzzle) -> Bool {
+  for id in puzzle.line_ids() {
+    line = puzzle.line(id)
+    if not line.marks.has(:unknown) { continue }
+    study = Study(line, solver.solve(line) else panic("the line contradicts its clue"))
+    for at, mark in line.marks {
+      if mark is :unknown and study.deduce(technique, at) is not none { return true }
+    }
+  }
+
+  false
+}
+
+test "each hint uses the first technique that works on any cell of the grid" {
+  var rng = random.new(3)
+  for _ in 0..15 {
+    _ = play(random_picture(edit rng), (puzzle, technique) => {
+      expect Technique.all.first_where(each => works_anywhere(each, puzzle)) == technique
+    })
+  }
 }

@@ -1,5 +1,6 @@
 // These tests run the real main on a simulated network and clock.
 import server/scenarios { checkpoint, send_sigterm, udp_connect_to, write_bytes }
+import ./device { pack, puzzle_of }
 
 with scenarios
 
@@ -8,9 +9,9 @@ fn with_server(scenario: fn()) {
 }
 
 // Returns the reply, which is empty if none arrives within a second.
-fn send(device: Str, datagram: [u8]) -> List<u8> {
-  udp_connect_to(device, 8090)
-  write_bytes(device, datagram, 1s).bytes()
+fn send(name: Str, datagram: [u8]) -> List<u8> {
+  udp_connect_to(name, 8090)
+  write_bytes(name, datagram, 1s).bytes()
 }
 
 test "a request that isn't padded is refused, under its own id" {
@@ -24,6 +25,31 @@ test "a datagram that isn't a request gets no reply" {
     expect send("a", "OGH?abcd").is_empty()
     expect send("a", "GET / HTTP/1.1\r\n\r\n").is_empty()
     expect send("a", "OGH!".repeat(200)).is_empty()
+  })
+}
+
+// Only the given row has a mark, so that's where the hint is.
+fn ask_for_nudge(name: Str, row: Int) -> List<u8> {
+  marks = ["#.. ... ...", "... .#. ...", "... ... ..#"][row]
+  send(name, pack(puzzle_of("#xx x#x xx#", marks), 0, id: "id-{row}"))
+}
+
+fn nudge_toward(row: Int) -> List<u8> { concat(["OGH!id-{row}", [1, 0, 0, u8(row)]]) }
+
+test "devices that ask at the same time each get their own hint" {
+  with_server(() => {
+    replies =
+      simulate(only: [], () => tasks.map_index(3, row => ask_for_nudge("device-{row}", row)))
+    expect replies == [nudge_toward(0), nudge_toward(1), nudge_toward(2)]
+  })
+}
+
+test "asking again gives the same hint, whatever came in between" {
+  with_server(() => {
+    expect ask_for_nudge("a", 1) == nudge_toward(1)
+    expect send("a", "noise").is_empty()
+    expect ask_for_nudge("a", 2) == nudge_toward(2)
+    expect ask_for_nudge("a", 1) == nudge_toward(1)
   })
 }
 
