@@ -27,7 +27,7 @@ pub table Technique | code: u8 {
 pub type Reason =
   | empty_clue
   | all_shaded(total: Count)
-  | exact_fit(open: Span)
+  | exact_fit(open: Span, only_run: Run?)
   | no_spare_cells(total: Count)
   | edge_run(run: Run, side: Side, shaded: Position)
   | overlap(run: Run, open: Span, slack: Count)
@@ -79,7 +79,7 @@ fn Study.all_shaded(self) -> Deduction? {
 
 fn Study.exact_fit(self, at: Position) -> Deduction? {
   if @open.slack() > 0 { return none }
-  reason = Reason.exact_fit(@open.span)
+  reason = Reason.exact_fit(@open.span, if @open.runs is [only] { only } else { none })
   if @run_overlapping(at) is none { cross(reason) } else { shade(reason) }
 }
 

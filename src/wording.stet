@@ -17,7 +17,9 @@ pub fn of_reason(reason: Reason, axis: Axis) -> Text {
     :empty_clue => "The clue has no runs, so there's nothing to shade in this {axis.name}."
     :all_shaded(total) =>
       "The clue asks for {cells(total)}, and you've shaded that many. Nothing else can be shaded."
-    :exact_fit(open) =>
+    :exact_fit(open, some(run)) =>
+      "Only {name(run)} is left, and there's just room for it in {span(open, axis)}."
+    :exact_fit(open, none) =>
       "The runs that belong in {span(open, axis)} fill that space exactly, counting one blank "
         + "between neighbors. There's only one way to fit them."
     :no_spare_cells(total) =>
@@ -26,8 +28,8 @@ pub fn of_reason(reason: Reason, axis: Axis) -> Text {
       "Nothing is still open {toward(side, axis)} the shaded cell in {cell(shaded, axis)}, so "
         + "it's one end of {name(run)}. Count the run off from there, and close it."
     :overlap(run, open, slack) =>
-      "Pushed tight, the runs in {span(open, axis)} leave only {cells(slack)} to slide in. "
-        + "That's less than the length of {name(run)}, so its first and last positions overlap."
+      "The clue leaves only {cells(slack)} to spare in {span(open, axis)}. That's less than the "
+        + "length of {name(run)}, so its first and last positions overlap."
     :longest_run(block) =>
       "The shading in {span(block, axis)} is already as long as any run that's left, so it "
         + "can't grow at either end."

@@ -13,10 +13,11 @@ test "each reason quotes the numbers of its own line" {
   expect words([], "...", :column).ends_with("in this column.")
   expect words([1], ".#.").starts_with("The clue asks for 1 cell, and you've shaded")
   expect words([1, 2, 1], "x#x....x").contains("in columns 4 to 7 fill")
+  expect words([3, 1], "###x.").starts_with("Only the 2nd run (1) is left")
   expect words([2, 1], "..xx.").starts_with("The clue asks for 3 cells, and your crosses")
   expect words([3, 2], ".......#x", :column)
     .contains("below the shaded cell in row 8, so it's one end of the 2nd run (2)")
-  expect words([4, 3], "..##......").contains("only 2 cells to slide in")
+  expect words([4, 3], "..##......").contains("only 2 cells to spare in columns 1 to 10")
   expect words([2, 1], "....##....").contains("in columns 5 to 6 is already")
   expect words([3], ".x......").ends_with("needs 3 cells, so none fits in column 1.")
   expect words([4], ".#........").contains("1st run (4) to the left of the shaded cell in column 2")
