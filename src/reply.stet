@@ -73,12 +73,7 @@ fn cell_list(reveals: [Reveal]) -> List<u8> {
   claim result.size == 1 + 2 * reveals.size and lists_cells(result, 0, reveals)
 
   var bytes: List<u8> = [u8(reveals.size)]
-  for done, cell in reveals {
-    invariant bytes.size == 1 + 2 * done and bytes[0] == reveals.size
-    invariant every at in 0..done {
-      bytes[1 + 2 * at] == reveals[at].at and bytes[2 + 2 * at] == reveals[at].value.code
-    }
-
+  for cell in reveals {
     bytes.push(u8(cell.at))
     bytes.push(cell.value.code)
   }

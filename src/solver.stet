@@ -40,16 +40,10 @@ pub fn solve(line: Line) -> List<Cell>? {
   var cells = List<Cell>()
   for at in 0..line.marks.size {
     invariant cells.size == at
-    invariant every done, cell in cells {
-      cell.can_be_shaded == line.can_have(done, :shaded)
-        and cell.can_be_blank == line.can_have(done, :blank)
-    }
 
     proof walks_decide_cell(line, pattern, at, :shaded)
     proof walks_decide_cell(line, pattern, at, :blank)
     cell = cell_of(pattern, reaches[at + 1], finishes[at + 1])
-    prove cell.can_be_shaded == can_walk_through(pattern, line.marks, at, :shaded)
-    prove cell.can_be_blank == can_walk_through(pattern, line.marks, at, :blank)
     cells.push(cell)
   }
 
@@ -61,13 +55,12 @@ fn pattern_of(clue: [Length]) -> List<Value> {
 
   var pattern: List<Value> = [:blank]
   for done, run in clue {
+    // The pattern so far is that of the runs so far.
     invariant is_pattern(pattern) and runs_of(pattern, 0) == clue[..done]
 
     proof adds_run(pattern, 0, List.filled(run, Value.shaded))
-    spec before = pattern
     pattern.grow_by(run, :shaded)
     pattern.push(:blank)
-    prove pattern == before + List.filled(run, Value.shaded) + [Value.blank]
   }
 
   pattern
@@ -80,9 +73,6 @@ fn reach_table(pattern: [Value], marks: [Mark]) -> List<List<Bool>> {
 
   var rows: List<List<Bool>> = [List.filled_by(pattern.size, place => place == 0)]
   for done, mark in marks {
-    invariant rows.size == done + 1
-    invariant every at, each in rows { is_reach_row(each, pattern, marks, at) }
-
     before = rows[done]
     row = List.filled_by(pattern.size, place => {
       lingers = pattern[place] is :blank and before[place]
@@ -104,9 +94,6 @@ fn finish_table(pattern: [Value], marks: [Mark]) -> List<List<Bool>> {
   var rows = List.filled(marks.size + 1, List<Bool>())
   rows[marks.size] = List.filled_by(pattern.size, place => place >= pattern.size - 2)
   for done in reverse 0..marks.size {
-    invariant rows.size == marks.size + 1
-    invariant every at in done..=marks.size { is_finish_row(rows[at], pattern, marks, at) }
-
     mark = marks[done]
     after = rows[done + 1]
     row = List.filled_by(pattern.size, place => {

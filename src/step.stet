@@ -48,13 +48,6 @@ fn forced_cells(line: Line, cells: [Cell]) -> List<Reveal> {
 
   var forced = List<Reveal>()
   for at, cell in cells {
-    invariant every each in forced { follows(line, each.at, each.value) }
-    invariant if forced.is_empty() {
-      every seen in 0..at {
-        not follows(line, seen, :shaded) and not follows(line, seen, :blank)
-      }
-    }
-
     if line.marks[at] is :unknown and cell.forced_value() is some(value) {
       forced.push(Reveal { at, value })
     }

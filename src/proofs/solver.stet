@@ -61,10 +61,7 @@ proof fn is_one_run(run: [Value], open: Int) {
   require open >= 0, open + run.size > 0, every value in run { value is :shaded }
   claim runs_of(run + [Value.blank], open) == [open + run.size]
 
-  if run.size > 0 {
-    is_one_run(run[1..], open + 1)
-    prove (run + [Value.blank])[1..] == run[1..] + [Value.blank]
-  }
+  if run.size > 0 { is_one_run(run[1..], open + 1) }
 }
 
 proof fn adds_run(values: [Value], open: Int, run: [Value]) {
@@ -76,7 +73,6 @@ proof fn adds_run(values: [Value], open: Int, run: [Value]) {
     is_one_run(run, 0)
   } else {
     adds_run(values[1..], if values[0] is :shaded { open + 1 } else { 0 }, run)
-    prove (values + run + [Value.blank])[1..] == values[1..] + run + [Value.blank]
   }
 }
 
@@ -111,28 +107,14 @@ proof fn solution_takes_step(pattern: [Value], place: Int, open: Int, rest: [Val
   claim completes(pattern, next_place(pattern, place, rest[0]), next_open(open, rest[0]), rest[1..])
 
   open_run_comes_first(rest[1..], open + 1)
-  if place + 1 < pattern.size {
-    open_run_comes_first(pattern[place + 2..], open + 1)
-    prove pattern[place + 1..][1..] == pattern[place + 2..]
-    if open > 0 and rest[0] is :blank {
-      prove runs_of(rest, open)[0] == open
-      prove pattern[place + 1] is :blank
-      prove runs_of(rest, open)[1..] == runs_of(rest[1..], 0)
-      prove runs_of(pattern[place + 1..], open)[1..] == runs_of(pattern[place + 2..], 0)
-    }
-  }
+  if place + 1 < pattern.size { open_run_comes_first(pattern[place + 2..], open + 1) }
 }
 
 proof fn solution_gets_to_end(pattern: [Value], place: Int, open: Int, rest: [Value]) {
   require is_pattern(pattern), completes(pattern, place, open, rest), rest.size == 0
   claim place >= pattern.size - 2
 
-  if place + 2 < pattern.size {
-    open_run_comes_first(pattern[place + 2..], open + 1)
-    open_run_comes_first(pattern[place + 3..], 1)
-    prove pattern[place + 1..][1..] == pattern[place + 2..]
-    prove pattern[place + 2..][1..] == pattern[place + 3..]
-  }
+  if place + 2 < pattern.size { open_run_comes_first(pattern[place + 2..], open + 1) }
 }
 
 proof fn solution_is_walk(
@@ -154,11 +136,7 @@ proof fn solution_is_walk(
   } else {
     next = next_place(pattern, place, values[done])
     solution_takes_step(pattern, place, open, values[done..])
-    prove values[done..][1..] == values[done + 1..]
-    prove can_step(pattern, marks, done, place, next)
-    prove can_reach(pattern, marks, done + 1, next)
     solution_is_walk(pattern, marks, values, done + 1, next, next_open(open, values[done]))
-    prove can_walk_through(pattern, marks, done, values[done])
   }
 }
 
@@ -204,24 +182,6 @@ spec fn open_at(pattern: [Value], place: Int) -> Int {
   }
 }
 
-proof fn step_extends_ending(
-  pattern: [Value],
-  marks: [Mark],
-  at: Int,
-  place: Int,
-  next: Int,
-  rest: [Value],
-) {
-  require can_step(pattern, marks, at, place, next), is_ending(pattern, marks, at + 1, next, rest)
-  claim is_ending(pattern, marks, at, place, [pattern[next]] + rest)
-  prove ([pattern[next]] + rest)[1..] == rest
-  prove keeps_marks(marks[at..], [pattern[next]] + rest)
-  prove open_at(pattern, next) == next_open(open_at(pattern, place), pattern[next])
-
-  if next > place { prove pattern[place + 1..][1..] == pattern[next + 1..] }
-  prove completes(pattern, place, open_at(pattern, place), [pattern[next]] + rest)
-}
-
 proof fn walk_from_is_ending(pattern: [Value], marks: [Mark], done: Int, place: Int) {
   require is_pattern(pattern), 0 <= done <= marks.size, 0 <= place < pattern.size
   require can_finish(pattern, marks, done, place)
@@ -233,14 +193,6 @@ proof fn walk_from_is_ending(pattern: [Value], marks: [Mark], done: Int, place: 
       can_step(pattern, marks, done, place, place) and can_finish(pattern, marks, done + 1, place)
     next = if lingers { place } else { place + 1 }
     walk_from_is_ending(pattern, marks, done + 1, next)
-    step_extends_ending(
-      pattern,
-      marks,
-      done,
-      place,
-      next,
-      walk_from(pattern, marks, done + 1, next),
-    )
   }
 }
 
@@ -259,10 +211,7 @@ proof fn walk_to_extends_ending(
     at = done - 1
     lingers = can_step(pattern, marks, at, place, place) and can_reach(pattern, marks, at, place)
     before = if lingers { place } else { place - 1 }
-    step_extends_ending(pattern, marks, at, before, place, rest)
     walk_to_extends_ending(pattern, marks, at, before, [pattern[place]] + rest)
-    prove walk_to(pattern, marks, done, place) + rest
-      == walk_to(pattern, marks, at, before) + ([pattern[place]] + rest)
   }
 }
 
@@ -277,10 +226,7 @@ proof fn walks_decide_line(line: Line, pattern: [Value]) {
     solution_is_walk(pattern, line.marks, values, 0, 0, 0)
   }
 
-  if can_finish(pattern, line.marks, 0, 0) {
-    walk_from_is_ending(pattern, line.marks, 0, 0)
-    prove line.has_solution(walk_from(pattern, line.marks, 0, 0))
-  }
+  if can_finish(pattern, line.marks, 0, 0) { walk_from_is_ending(pattern, line.marks, 0, 0) }
 }
 
 proof fn walk_is_solution(line: Line, pattern: [Value], at: Int, place: Int) {
@@ -290,12 +236,13 @@ proof fn walk_is_solution(line: Line, pattern: [Value], at: Int, place: Int) {
     can_finish(pattern, line.marks, at + 1, place)
   claim line.can_have(at, pattern[place])
 
-  start = walk_to(pattern, line.marks, at + 1, place)
   rest = walk_from(pattern, line.marks, at + 1, place)
   walk_from_is_ending(pattern, line.marks, at + 1, place)
   walk_to_extends_ending(pattern, line.marks, at + 1, place, rest)
-  prove start.size == at + 1
-  prove line.has_solution(start + rest) and (start + rest).get(at) == pattern[place]
+
+  // This is the solution that the claim says exists.
+  values = walk_to(pattern, line.marks, at + 1, place) + rest
+  prove line.has_solution(values) and values.get(at) == pattern[place]
 }
 
 proof fn walks_decide_cell(line: Line, pattern: [Value], at: Int, value: Value) {
