@@ -61,6 +61,8 @@ fn read_puzzle(edit input: Cursor) -> Puzzle fails Refusal {
   column_clues = List.filled_by(width, _ => read_clue(edit input, height))
   marks = List.filled_by(height, _ => read_row(edit input, width))
   if input.rest.any(byte => byte != 0) { fail :bad_padding }
+
+  // allow(slow-guard): It compares one size for each row.
   Puzzle { row_clues, column_clues, marks }
 }
 
