@@ -18,3 +18,13 @@
 5. I get one step, by the easiest technique that works anywhere in the grid.
 6. Asking again, or asking for more detail, gives me the same step, whoever else is asking.
 7. Nobody can use the server to flood me: a reply is never longer than its request.
+
+## Other rules
+- Of equally easy hints, or of several contradictions, rows come before columns, and then the top or
+  leftmost line wins. Within a line, the step with the earliest cell wins.
+- Marks are taken as true. A wrong one isn't noticed until some line contradicts its clue, and hints
+  until then may build on it. The same goes for row and column clues that no picture satisfies.
+- A contradiction reveals no cells at any level, since one line can't always tell which mark is wrong.
+- A clue that's too long for its line is the publisher's mistake and not the player's, so the request
+  is refused.
+- An explanation can make a cell's value obvious. Only the nudge promises not to.

@@ -1,0 +1,99 @@
+# The protocol, version 1
+
+A device sends one datagram and gets one back. If it hears nothing, it sends the same request again.
+Rows and columns are counted from 0, starting at the top left, except in the English text, which
+counts from 1.
+
+## A request
+
+| Offset | Bytes | Field |
+|-|-|-|
+| 0 | 4 | `OGH?` |
+| 4 | 4 | Any id, which the reply repeats |
+| 8 | 1 | The version, 1 |
+| 9 | 1 | The detail: 0 for a nudge, 1 for an explanation, 2 for the cells |
+| 10 | 1 | The width, from 1 to 100 |
+| 11 | 1 | The height, from 1 to 100 |
+| 12 | | Each row's clue, and then each column's |
+| | | Each row's marks |
+| | | Zeros, to make the datagram at least 512 bytes long |
+
+A clue is a byte with its number of runs, and then a byte with the length of each. An empty line has
+no runs.
+
+A mark takes two bits: 0 for no mark, 1 for shaded and 2 for a cross. The leftmost is in a byte's
+highest bits. Each row starts a new byte, and its spare bits are zeros.
+
+No reply is longer than 512 bytes, so the padding keeps the server from amplifying forged traffic.
+A datagram that's shorter than 12 bytes, or doesn't begin with `OGH?`, gets no reply.
+
+## A reply
+
+| Offset | Bytes | Field |
+|-|-|-|
+| 0 | 4 | `OGH!` |
+| 4 | 4 | The request's id |
+| 8 | 1 | The version, 1 |
+| 9 | 1 | The status |
+
+| Status | Meaning | What follows |
+|-|-|-|
+| 0 | A hint | A line |
+| 1 | A line contradicts its clue | A line |
+| 2 | Solved: the shaded cells match every clue, with or without crosses | Nothing |
+| 3 | Stuck: no single line gives a new cell | Nothing |
+| 4 | The request is refused | A byte with the refusal's code |
+
+A line is given like this. A nudge ends after the first two fields.
+
+| Offset | Bytes | Field |
+|-|-|-|
+| 10 | 1 | 0 for a row, 1 for a column |
+| 11 | 1 | Which one |
+| 12 | 1 | The code of the hint's technique, or of the contradiction's fault |
+| 13 | 1 | The number of cells, n. It's 0 except in a hint with detail 2 |
+| 14 | 2n | For each cell, its position along the line, and 1 to shade it or 2 to cross it |
+| 14 + 2n | The rest | The reasoning in English, as ASCII |
+
+## Techniques, from the easiest
+
+Finished runs at a line's ends are ticked off first, once a cross has closed them. "The edge" and
+"the runs" then mean those of the part that's left. Below, `#` is shaded and `x` is a cross.
+
+| Code | Technique | Clue | Before | After |
+|-|-|-|-|-|
+| 1 | The clue is empty | | `.x.` | `xxx` |
+| 2 | Enough cells are shaded | 2 1 | `.##..#.` | `x##xx#x` |
+| 3 | The runs fit exactly | 3 1 | `.....` | `###x#` |
+| 4 | No cell is spare | 2 1 | `..xx.` | `##xx#` |
+| 5 | A run touches the edge | 3 2 | `#.......#` | `###x....#` |
+| 6 | A run's first and last positions overlap | 4 3 | `..........` | `..##......` |
+| 7 | The longest run can't grow | 2 1 | `....##....` | `...x##x...` |
+| 8 | A gap is too small for any run | 3 | `..x......x.` | `xxx......x.` |
+| 9 | A shaded cell is near the edge | 4 | `.#........` | `.###......` |
+| 10 | Two blocks are too long to join | 2 2 | `...#.#...` | `...#x#...` |
+| 11 | The marks squeeze a run | 4 | `....#.#....` | `....###....` |
+| 12 | No run can reach some cells | 3 | `....#.....` | `xx..#.....` |
+| 13 | Try one cell both ways | 1 2 | `..#...` | `.x#...` |
+
+## Faults
+
+| Code | Fault |
+|-|-|
+| 1 | More cells are shaded than the clue asks for |
+| 2 | The crosses leave fewer cells than it asks for |
+| 3 | A shaded block is longer than any run |
+| 4 | The runs can't be fitted to the marks for some other reason |
+
+## Refusals
+
+| Code | Refusal |
+|-|-|
+| 1 | The version is unknown |
+| 2 | The request is shorter than 512 bytes |
+| 3 | The detail is unknown |
+| 4 | The width or the height is out of range |
+| 5 | A run's length is 0, or a clue is too long for its line |
+| 6 | A mark is 3 |
+| 7 | The datagram ends before the puzzle does |
+| 8 | A spare bit or a byte of padding isn't zero |
