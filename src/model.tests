@@ -1,5 +1,6 @@
 // A slow, plain account of a line, which tries every way to fill it in. It calls nothing of the
 // server's.
+import random
 import ./device { clue_of }
 import ./line { Length, Line, Mark }
 
@@ -37,3 +38,11 @@ pub fn every_line(size: Int) -> List<Line> {
 }
 
 expect every_line(3).size == 5 * 27
+
+// Returns a line that can be finished, in which each cell has that chance of being marked.
+pub fn random_line(edit rng: random.Rng, size: Int, marked: F64) -> Line {
+  density = [0.3, 0.5, 0.7][rng.below(3)]
+  picture = List.filled_by(size, _ => if rng.chance(density) { Mark.shaded } else { Mark.crossed })
+  marks = picture.map(mark => if rng.chance(marked) { mark } else { Mark.unknown })
+  Line { clue: clue_of(picture), marks }
+}

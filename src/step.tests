@@ -1,5 +1,8 @@
+import random
 import ./device { line_of }
 import ./line { Length }
+import ./model
+import ./tutor
 
 // Names the technique, and draws the cells that it reveals.
 fn hint(clue: [Length], drawing: Str) -> Text? {
@@ -64,3 +67,17 @@ test "marks that hem a run in show where it must be, and where none can be" {
 }
 
 test "a trial settles one cell" { expect hint([1, 2], "..#...") == "trial .x...." }
+
+test "a run that's ticked off no longer counts as the shortest or the longest" {
+  expect hint([1, 2], "#x.x....") == "small_gap ..x....."
+  expect hint([3, 2, 2], "###x...#.#...") == "keep_apart ........x...."
+}
+
+test "a line's step is the one that the tutor picks" {
+  var rng = random.new(5)
+  for _ in 0..2000 {
+    line = model.random_line(edit rng, rng.between(1, 16), 0.3)
+    cells = solver.solve(line) else panic("the line contradicts its clue")
+    expect easiest(line, cells) == tutor.easiest_step(line)
+  }
+}

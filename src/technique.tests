@@ -1,6 +1,7 @@
 import random
 import ./device { clue_of }
 import ./model
+import ./tutor
 
 // A step only reveals what the solver confirms, so this is what shows that the reasons are sound.
 fn expect_sound_reasons(line: Line) {
@@ -45,5 +46,30 @@ test "they're true on longer lines too" {
     picture = List.filled_by(rng.between(7, 13), _ => [Mark.shaded, Mark.crossed][rng.below(2)])
     marks = picture.map(mark => if rng.chance(0.4) { mark } else { Mark.unknown })
     expect_sound_reasons(Line { clue: clue_of(picture), marks })
+  }
+}
+
+fn expect_tutors_deductions(line: Line) {
+  cells = solver.solve(line) else return
+  if not line.marks.has(:unknown) { return }
+
+  study = Study(line, cells)
+  for technique in Technique.all {
+    for at, expected in tutor.deductions(technique, line) {
+      if line.marks[at] is :unknown { expect study.deduce(technique, at) == expected }
+    }
+  }
+}
+
+test "on every short line, each technique finds just the tutor's cells, for the tutor's reasons" {
+  for line in model.every_line(each(1..=7)) { expect_tutors_deductions(line) }
+}
+
+test "it does on longer lines too, up to the longest" {
+  // The tutor lists every arrangement, so a longer line needs more marks.
+  (size, marked) = each((10, 0.3), (15, 0.3), (15, 0.6), (25, 0.6), (100, 0.9))
+  var rng = random.new(4)
+  for _ in 0..200 {
+    expect_tutors_deductions(model.random_line(edit rng, size, marked))
   }
 }

@@ -1,0 +1,209 @@
+// A slow, plain account of which hint to give, written from PROTOCOL.md and NOTES.md. It answers in
+// the server's types, but calls nothing of the server's, so it notices a technique that misses
+// cells.
+import ./line { Length, Line, Mark, Span, Value }
+import ./open_part { Run, Side }
+import ./step { Reveal, Step }
+import ./technique { Deduction, Reason, Technique }
+
+const easiest_first: List<Technique> = [
+  :empty_clue,
+  :all_shaded,
+  :exact_fit,
+  :no_spare_cells,
+  :edge_run,
+  :overlap,
+  :longest_run,
+  :small_gap,
+  :near_edge,
+  :keep_apart,
+  :squeezed_run,
+  :out_of_reach,
+  :trial,
+]
+
+// Lists where each run could lie, if none starts before `from`. The first arrangement has them all
+// pushed to the start, and the last to the end.
+fn arrangements(clue: [Length], marks: [Mark], from: Int) -> List<List<Span>> {
+  length = clue.first() else return if marks[from..].has(:shaded) { [] } else { [[]] }
+  var found = List<List<Span>>()
+  for start in from..=marks.size - length {
+    end = start + length
+    if marks[from..start].has(:shaded) { break }
+    if marks[start..end].has(:crossed) or marks.get(end) == Mark.shaded { continue }
+    for rest in arrangements(clue[1..], marks, min(end + 1, marks.size)) {
+      found.push([Span { start, end }] + rest)
+    }
+  }
+
+  found
+}
+
+fn Span.covers(self, at: Int) -> Bool { @start <= at < @end }
+
+// Lists each longest stretch in which every mark is one of `kinds`.
+fn stretches(marks: [Mark], kinds: [Mark]) -> List<Span> {
+  var found = List<Span>(), start = 0
+  for chunk in marks.chunks_by(mark => kinds.has(mark)) {
+    if kinds.has(chunk[0]) { found.push(Span { start, end: start + chunk.size }) }
+    start += chunk.size
+  }
+
+  found
+}
+
+// Ticks off crosses, and blocks that a cross has closed, at each end.
+fn whats_left(line: Line) -> (Span, List<Run>) {
+  var runs = List.filled_by(line.clue.size, index => Run { index, length: line.clue[index] })
+  var start = 0, end = line.marks.size
+  for cross in stretches(line.marks, [:crossed]) {
+    if line.marks[start..cross.start].has(:unknown) { break }
+    if start < cross.start { runs.remove(0) }
+    start = cross.end
+  }
+
+  for cross in stretches(line.marks, [:crossed]).reversed() {
+    if line.marks[cross.end..end].has(:unknown) { break }
+    if cross.end < end { _ = runs.pop() }
+    end = cross.start
+  }
+
+  (Span { start, end }, runs)
+}
+
+// What one technique says of each cell of a line.
+type Findings { marks: List<Mark>, cells: List<Deduction?> }
+
+// Only unmarked cells are noted, and each keeps the first reason that's found for it.
+fn Findings.note(edit self, start: Int, end: Int, value: Value, reason: Reason) {
+  for at in start..end {
+    if @marks.get(at) == Mark.unknown and @cells[at] is none {
+      @cells[at] = Deduction { value, reason }
+    }
+  }
+}
+
+// The line must have an unmarked cell, and mustn't contradict its clue.
+pub fn deductions(technique: Technique, line: Line) -> List<Deduction?> {
+  marks = line.marks
+  (size, total) = (marks.size, line.clue.sum())
+  (open, runs) = whats_left(line)
+  lengths = runs.map(run => run.length)
+  spare = open.end - open.start - lengths.sum() - max(runs.size - 1, 0)
+  blocks = stretches(marks, [:shaded]).filter(block => open.covers(block.start))
+
+  var found = Findings { marks, cells: List.filled<Deduction?>(size, none) }
+  match technique {
+    :empty_clue => if line.clue.is_empty() { found.note(0, size, :blank, :empty_clue) }
+    :all_shaded => if marks.count(mark => mark is :shaded) == total {
+      found.note(0, size, :blank, :all_shaded(total))
+    }
+    :exact_fit => if spare == 0 {
+      reason = Reason.exact_fit(open, if runs.size == 1 { runs[0] } else { none })
+      for place in arrangements(line.clue, marks, 0)[0] {
+        found.note(place.start, place.end, :shaded, reason)
+      }
+
+      found.note(0, size, :blank, reason)
+    }
+    :no_spare_cells => if size - marks.count(mark => mark is :crossed) == total {
+      found.note(0, size, :shaded, :no_spare_cells(total))
+    }
+    :edge_run => {
+      if marks[open.start] is :shaded {
+        (run, end) = (runs[0], open.start + lengths[0])
+        found.note(open.start, end, :shaded, :edge_run(run, :start, open.start))
+        found.note(end, end + 1, :blank, :edge_run(run, :start, open.start))
+      }
+
+      if marks[open.end - 1] is :shaded {
+        (run, start) = (runs[runs.size - 1], open.end - lengths[runs.size - 1])
+        found.note(start, open.end, :shaded, :edge_run(run, :end, open.end - 1))
+        found.note(start - 1, start, :blank, :edge_run(run, :end, open.end - 1))
+      }
+    }
+    :overlap => for nth, run in runs {
+      first_end = open.start + lengths[..nth + 1].sum() + nth
+      last_start = open.end - lengths[nth..].sum() - (runs.size - 1 - nth)
+      found.note(last_start, first_end, :shaded, :overlap(run, open, spare))
+    }
+    :longest_run => for block in blocks {
+      if lengths.max() == block.end - block.start {
+        found.note(block.start - 1, block.end + 1, :blank, :longest_run(block))
+      }
+    }
+    :small_gap => for gap in stretches(marks, [:unknown, :shaded]) {
+      if lengths.min() is some(shortest) and gap.end - gap.start < shortest {
+        found.note(gap.start, gap.end, :blank, :small_gap(gap, shortest))
+      }
+    }
+    :near_edge => if not blocks.is_empty() {
+      (first, shaded) = (runs[0], blocks[0].start)
+      found.note(shaded, open.start + first.length, :shaded, :near_edge(first, :start, shaded))
+      (last, end) = (runs[runs.size - 1], blocks[blocks.size - 1].end)
+      found.note(open.end - last.length, end, :shaded, :near_edge(last, :end, end - 1))
+    }
+    :keep_apart => for nth in 1..blocks.size {
+      (left, right) = (blocks[nth - 1], blocks[nth])
+      joined = Span { start: left.start, end: right.end }
+      if right.start == left.end + 1
+          and lengths.max() is some(longest)
+          and joined.end - joined.start > longest {
+        found.note(left.end, right.start, :blank, :keep_apart(joined, longest))
+      }
+    }
+    :squeezed_run => {
+      ways = arrangements(line.clue, marks, 0)
+      for index, length in line.clue {
+        (first, last) = (ways[0][index], ways[ways.size - 1][index])
+        found.note(last.start, first.end, :shaded, :squeezed_run(Run { index, length }))
+      }
+    }
+    :out_of_reach => {
+      ways = arrangements(line.clue, marks, 0)
+      var reached = 0, previous: Run? = none
+      for index, length in line.clue {
+        run = Run { index, length }
+        found.note(reached, ways[0][index].start, :blank, :out_of_reach(previous, run))
+        reached = ways[ways.size - 1][index].end
+        previous = run
+      }
+
+      found.note(reached, size, :blank, :out_of_reach(previous, none))
+    }
+    :trial => {
+      ways = arrangements(line.clue, marks, 0)
+      for at in 0..size {
+        shading = ways.count(way => way.any(place => place.covers(at)))
+        if shading == 0 { found.note(at, at + 1, :blank, :trial(at)) }
+        if shading == ways.size { found.note(at, at + 1, :shaded, :trial(at)) }
+      }
+    }
+  }
+
+  found.cells
+}
+
+// A step has the earliest cell that the technique finds, and the others with the same reason.
+fn step_by(technique: Technique, line: Line) -> Step? {
+  if not line.marks.has(:unknown) { return none }
+
+  cells = deductions(technique, line)
+  reason = (try cells.filter_map(cell => cell).first()).reason
+  var reveals = List<Reveal>()
+  for at, cell in cells {
+    if cell is some(found) and found.reason == reason {
+      reveals.push(Reveal { at, value: found.value })
+    }
+  }
+
+  Step { technique, reason, reveals }
+}
+
+pub fn easiest_step(line: Line) -> Step? {
+  for technique in easiest_first {
+    if step_by(technique, line) is some(found) { return found }
+  }
+
+  none
+}
