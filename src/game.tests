@@ -6,6 +6,7 @@ import ./line { Mark }
 import ./puzzle { Puzzle }
 import ./solver
 import ./technique { Study, Technique }
+import ./tutor
 
 fn random_picture(edit rng: random.Rng) -> List<List<Mark>> {
   width = rng.between(5, 16)
@@ -72,5 +73,34 @@ test "each hint uses the first technique that works on any cell of the grid" {
     _ = play(random_picture(edit rng), (puzzle, technique) => {
       expect Technique.all.first_where(each => works_anywhere(each, puzzle)) == technique
     })
+  }
+}
+
+test "each hint of a game is the one that the tutor gives" {
+  var rng = random.new(6)
+  for _ in 0..30 {
+    _ = play(random_picture(edit rng), (puzzle, _) => {
+      expect advise(puzzle) == tutor.advice_for(puzzle)
+    })
+  }
+}
+
+test "a player who marks cells in any order, and makes slips, gets the tutor's advice" {
+  (shades, crosses) = each((0.1, 0.1), (0.6, 0.6), (1.0, 0.0), (1.0, 0.5), (0.0, 1.0))
+  slips = each(0, 1, 3)
+  var rng = random.new(7)
+  for _ in 0..40 {
+    picture = random_picture(edit rng)
+    var marks = picture.map(row => row.map(mark => {
+      if rng.chance(if mark is :shaded { shades } else { crosses }) { mark } else { Mark.unknown }
+    }))
+
+    for _ in 0..slips {
+      (row, column) = (rng.below(marks.size), rng.below(marks[0].size))
+      marks[row][column] = Mark.all[rng.below(3)]
+    }
+
+    puzzle = Puzzle { ..new_puzzle(picture), marks }
+    expect advise(puzzle) == tutor.advice_for(puzzle)
   }
 }

@@ -1,8 +1,12 @@
 // A slow, plain account of which hint to give, written from PROTOCOL.md and NOTES.md. It answers in
 // the server's types, but calls nothing of the server's, so it notices a technique that misses
 // cells.
+import ./advice { Advice }
+import ./device { clue_of }
+import ./fault { Fault }
 import ./line { Length, Line, Mark, Span, Value }
 import ./open_part { Run, Side }
+import ./puzzle { LineId, Puzzle }
 import ./step { Reveal, Step }
 import ./technique { Deduction, Reason, Technique }
 
@@ -206,4 +210,51 @@ pub fn easiest_step(line: Line) -> Step? {
   }
 
   none
+}
+
+fn fault_in(line: Line) -> Fault? {
+  if not arrangements(line.clue, line.marks, 0).is_empty() { return none }
+
+  wanted = line.clue.sum()
+  shaded = line.marks.count(mark => mark is :shaded)
+  uncrossed = shaded + line.marks.count(mark => mark is :unknown)
+  if shaded > wanted { return :too_many_shaded(shaded, wanted) }
+  if uncrossed < wanted { return :too_many_crosses(uncrossed, wanted) }
+  for block in stretches(line.marks, [:shaded]) {
+    if line.clue.all(run => run < block.end - block.start) {
+      return :block_too_long(block, line.clue.sorted()[line.clue.size - 1])
+    }
+  }
+
+  :no_arrangement
+}
+
+fn lines_of(puzzle: Puzzle) -> List<(LineId, Line)> {
+  var lines = List<(LineId, Line)>()
+  for index, clue in puzzle.row_clues {
+    lines.push((LineId { axis: :row, index }, Line { clue, marks: puzzle.marks[index] }))
+  }
+
+  for index, clue in puzzle.column_clues {
+    marks = puzzle.marks.map(row => row[index])
+    lines.push((LineId { axis: :column, index }, Line { clue, marks }))
+  }
+
+  lines
+}
+
+pub fn advice_for(puzzle: Puzzle) -> Advice {
+  lines = lines_of(puzzle)
+  for (id, line) in lines {
+    if fault_in(line) is some(found) { return :contradiction(id, found) }
+  }
+
+  if lines.all(((_, line)) => clue_of(line.marks) == line.clue) { return :solved }
+  for technique in easiest_first {
+    for (id, line) in lines {
+      if step_by(technique, line) is some(found) { return :hint(id, found) }
+    }
+  }
+
+  :stuck
 }
