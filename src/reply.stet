@@ -1,9 +1,11 @@
 // Works out the datagram that answers a request.
 
 import ./advice { Advice, advise }
+import ./fault { Fault }
 import ./puzzle { LineId }
-import ./request { Detail }
+import ./request { Detail, Refusal }
 import ./step { Reveal }
+import ./technique { Technique }
 import ./wording
 
 const magic = "OGH!"
@@ -27,8 +29,13 @@ fn header(id: u32, status: Status) -> List<u8> {
 pub fn to(datagram: [u8]) -> List<u8>? {
   claim (result is not none) == (datagram.size >= 12 and datagram.starts_with("OGH?"))
   claim if result is some(bytes) { bytes.size <= datagram.size }
+  claim if result is some(bytes) { bytes.starts_with("OGH!".bytes + datagram[4..8] + [1]) }
   claim if result is some(bytes) and request.decode(datagram) returns asked {
     tells(bytes, advise(asked.puzzle), asked.detail)
+  }
+
+  claim if result is some(bytes) and request.decode(datagram) fails refusal {
+    bytes[9..] == [4, refusal_code(refusal)]
   }
 
   // Whatever else a request for a nudge holds, its reply has no room for more than a line's name.
@@ -84,21 +91,29 @@ fn cell_list(reveals: [Reveal]) -> List<u8> {
 // What a device finds in a reply, at the offsets that the protocol gives.
 spec fn tells(bytes: [u8], advice: Advice, detail: Detail) -> Bool {
   bytes.size >= 10 and match advice {
-    :hint(line, step) => bytes[9] == 0 and tells_of_line(bytes, line, detail, step.reveals)
-    :contradiction(line, _) => bytes[9] == 1 and tells_of_line(bytes, line, detail, [])
+    :hint(line, step) => bytes[9] == 0
+      and tells_of_line(bytes, line, detail, technique_code(step.technique), step.reveals)
+    :contradiction(line, fault) =>
+      bytes[9] == 1 and tells_of_line(bytes, line, detail, fault_code(fault), [])
     :solved => bytes[9] == 2 and bytes.size == 10
     :stuck => bytes[9] == 3 and bytes.size == 10
   }
 }
 
-spec fn tells_of_line(bytes: [u8], line: LineId, detail: Detail, reveals: [Reveal]) -> Bool {
+spec fn tells_of_line(
+  bytes: [u8],
+  line: LineId,
+  detail: Detail,
+  code: u8,
+  reveals: [Reveal],
+) -> Bool {
   bytes.size >= 12
     and bytes[10] == (if line.axis is :row { 0 } else { 1 })
     and bytes[11] == line.index
     and match detail {
       :nudge => bytes.size == 12
-      :explanation => lists_cells(bytes, 13, [])
-      :cells => lists_cells(bytes, 13, reveals)
+      :explanation => bytes.get(12) == code and lists_cells(bytes, 13, [])
+      :cells => bytes.get(12) == code and lists_cells(bytes, 13, reveals)
     }
 }
 
@@ -109,4 +124,47 @@ spec fn lists_cells(bytes: [u8], offset: Size, reveals: [Reveal]) -> Bool {
       bytes[offset + 1 + 2 * index] == cell.at
         and bytes[offset + 2 + 2 * index] == if cell.value is :shaded { 1 } else { 2 }
     }
+}
+
+// These repeat PROTOCOL.md's tables on purpose. Devices have the codes built in, so a change to the
+// server's own tables has to break a claim.
+
+spec fn technique_code(technique: Technique) -> u8 {
+  match technique {
+    :empty_clue => 1
+    :all_shaded => 2
+    :exact_fit => 3
+    :no_spare_cells => 4
+    :edge_run => 5
+    :overlap => 6
+    :longest_run => 7
+    :small_gap => 8
+    :near_edge => 9
+    :keep_apart => 10
+    :squeezed_run => 11
+    :out_of_reach => 12
+    :trial => 13
+  }
+}
+
+spec fn fault_code(fault: Fault) -> u8 {
+  match fault {
+    :too_many_shaded(_, _) => 1
+    :too_many_crosses(_, _) => 2
+    :block_too_long(_, _) => 3
+    :no_arrangement => 4
+  }
+}
+
+spec fn refusal_code(refusal: Refusal) -> u8 {
+  match refusal {
+    :unknown_version => 1
+    :not_padded => 2
+    :unknown_detail => 3
+    :bad_size => 4
+    :bad_clue => 5
+    :bad_mark => 6
+    :cut_short => 7
+    :bad_padding => 8
+  }
 }

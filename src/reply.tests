@@ -1,4 +1,6 @@
-import ./device { pack, puzzle_of }
+import ./device { marks_of, pack, puzzle_of }
+import ./line { Length }
+import ./puzzle { Puzzle }
 
 // Returns what follows the magic, the id and the version.
 fn ask(picture: Str, marks: Str, detail: u8) -> List<u8> {
@@ -30,4 +32,46 @@ test "each level of detail adds to the same step, and only the fullest lists cel
   expect ask(picture, marks, 0) == [0, 0, 1]
   expect ask(picture, marks, 1) == concat([[0, 0, 1, 2, 0], text])
   expect ask(picture, marks, 2) == concat([[0, 0, 1, 2, 2], [0, 2], [2, 2], text])
+}
+
+// Asks about a grid that has this line as its top row, and nothing to be found in any other.
+// Returns the reply's status and code, and draws the row with any revealed cells filled in.
+fn ask_about(clue: [Length], drawing: Str) -> (u8, u8, Text) {
+  (crossed, unmarked) = ("x".repeat(drawing.size), ".".repeat(drawing.size))
+  puzzle = Puzzle {
+    row_clues: [clue, [], [1], [1]],
+    column_clues: drawing.bytes.map(
+      mark => List.filled<Length>(if mark == '#' { 2 } else { 1 }, 1)
+    ),
+    marks: [marks_of(drawing), marks_of(crossed), marks_of(unmarked), marks_of(unmarked)],
+  }
+
+  bytes = to(pack(puzzle, 2)) else panic("there was no reply")
+  expect bytes[10..12] == [0, 0]
+  var after = copy drawing.bytes
+  for cell in bytes[14..14 + 2 * Int(bytes[13])].chunks(2) { after[cell[0]] = ".#x"[cell[1]] }
+  (bytes[9], bytes[12], after.utf8_lossy())
+}
+
+test "each technique has the code and the example that PROTOCOL.md gives it" {
+  expect ask_about([], ".x.") == (0, 1, "xxx")
+  expect ask_about([2, 1], ".##..#.") == (0, 2, "x##xx#x")
+  expect ask_about([3, 1], ".....") == (0, 3, "###x#")
+  expect ask_about([2, 1], "..xx.") == (0, 4, "##xx#")
+  expect ask_about([3, 2], "#.......#") == (0, 5, "###x....#")
+  expect ask_about([4, 3], "..........") == (0, 6, "..##......")
+  expect ask_about([2, 1], "....##....") == (0, 7, "...x##x...")
+  expect ask_about([3], "..x......x.") == (0, 8, "xxx......x.")
+  expect ask_about([4], ".#........") == (0, 9, ".###......")
+  expect ask_about([2, 2], "...#.#...") == (0, 10, "...#x#...")
+  expect ask_about([4], "....#.#....") == (0, 11, "....###....")
+  expect ask_about([3], "....#.....") == (0, 12, "xx..#.....")
+  expect ask_about([1, 2], "..#...") == (0, 13, ".x#...")
+}
+
+test "each fault has the code that PROTOCOL.md gives it, and reveals nothing" {
+  expect ask_about([1], "#.#") == (1, 1, "#.#")
+  expect ask_about([2], "x.x") == (1, 2, "x.x")
+  expect ask_about([2, 1], ".###..") == (1, 3, ".###..")
+  expect ask_about([3], "..x..") == (1, 4, "..x..")
 }
