@@ -83,8 +83,12 @@ pub fn shaded_blocks(marks: [Mark]) -> List<Span> {
 // Many players never cross out their blanks, so only the shaded marks count.
 pub fn Line.shows_clue(self) -> Bool { shaded_blocks(@marks).map(block => block.size()) == @clue }
 
+pub spec fn fits(clue: [Length], size: Int) -> Bool { clue.sum() + clue.size - 1 <= size }
+
 // Returns how many cells the runs take, with a single blank between each two.
 pub fn room_needed(runs: [Length]) -> Int {
+  claim result == max(runs.sum() + runs.size - 1, 0)
+
   if runs.is_empty() { 0 } else { runs.sum(run => run + 1) - 1 }
 }
 

@@ -36,6 +36,13 @@ pub fn Puzzle.line_ids(self) -> List<LineId> {
 pub fn Puzzle.line(self, id: LineId) -> Line {
   require @has(id)
   claim never panics
+  claim result.clue == (if id.axis is :row { @row_clues } else { @column_clues })[id.index]
+
+  // A line has a cell for each line that crosses it, and that's the cell where the two meet.
+  claim result.marks.size == (if id.axis is :row { @column_clues } else { @row_clues }).size
+  claim every at, mark in result.marks {
+    mark == if id.axis is :row { @marks[id.index][at] } else { @marks[at][id.index] }
+  }
 
   match id.axis {
     :row => Line { clue: @row_clues[id.index], marks: @marks[id.index] }

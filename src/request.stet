@@ -1,7 +1,9 @@
 // Reads a request from its datagram.
 
+part proofs/request
+
 import cursor { Cursor }
-import ./line { Length, Mark, room_needed }
+import ./line { Length, Mark, fits, room_needed }
 import ./puzzle { Puzzle }
 
 const magic = "OGH?"
@@ -44,6 +46,9 @@ pub fn id_of(datagram: [u8]) -> u32? {
 pub fn decode(datagram: [u8]) -> Request fails Refusal {
   claim if succeeds { datagram.size >= min_size }
 
+  // What's read is what was sent.
+  claim if succeeds { spells(datagram, result) }
+
   var input = cursor.new(datagram)
   _ = next_bytes(edit input, magic.size + id_size)
   if next_byte(edit input) != version { fail :unknown_version }
@@ -55,18 +60,43 @@ pub fn decode(datagram: [u8]) -> Request fails Refusal {
 }
 
 fn read_puzzle(edit input: Cursor) -> Puzzle fails Refusal {
+  claim if succeeds { spells_puzzle(old input.rest, result) }
+
   width = Length.of(next_byte(edit input)) else fail :bad_size
   height = Length.of(next_byte(edit input)) else fail :bad_size
-  row_clues = List.filled_by(height, _ => read_clue(edit input, width))
-  column_clues = List.filled_by(width, _ => read_clue(edit input, height))
-  marks = List.filled_by(height, _ => read_row(edit input, width))
+  row_clues = read_clues(edit input, height, width)
+  column_clues = read_clues(edit input, width, height)
+  marks = read_rows(edit input, height, width)
   if input.rest.any(byte => byte != 0) { fail :bad_padding }
 
   // allow(slow-guard): It compares one size for each row.
   Puzzle { row_clues, column_clues, marks }
 }
 
+fn read_clues(edit input: Cursor, count: Length, line_size: Length) -> List<List<Length>>
+    fails Refusal {
+  claim if succeeds {
+    result.size == count
+      and all_fit(result, line_size)
+      and old input.rest == result.flat_map(clue_bytes) + input.rest
+  }
+
+  var found = List<List<Length>>()
+  for done in 0..count {
+    invariant found.size == done and all_fit(found, line_size)
+    invariant old input.rest == found.flat_map(clue_bytes) + input.rest
+
+    found.push(read_clue(edit input, line_size))
+  }
+
+  found
+}
+
 fn read_clue(edit input: Cursor, line_size: Length) -> List<Length> fails Refusal {
+  claim if succeeds {
+    fits(result, line_size) and old input.rest == clue_bytes(result) + input.rest
+  }
+
   run_count = next_byte(edit input)
   var clue = List<Length>()
   for byte in next_bytes(edit input, run_count) { clue.push(Length.of(byte) else fail :bad_clue) }
@@ -74,12 +104,37 @@ fn read_clue(edit input: Cursor, line_size: Length) -> List<Length> fails Refusa
   clue
 }
 
+fn read_rows(edit input: Cursor, count: Length, width: Length) -> List<List<Mark>> fails Refusal {
+  claim if succeeds {
+    result.size == count
+      and result.all(row => row.size == width)
+      and old input.rest == result.flat_map(row_bytes) + input.rest
+  }
+
+  var found = List<List<Mark>>()
+  for done in 0..count {
+    invariant found.size == done and found.all(row => row.size == width)
+    invariant old input.rest == found.flat_map(row_bytes) + input.rest
+
+    found.push(read_row(edit input, width))
+  }
+
+  found
+}
+
 // A byte holds four marks, with the leftmost in its two highest bits.
 fn read_row(edit input: Cursor, width: Length) -> List<Mark> fails Refusal {
+  claim if succeeds {
+    result.size == width and old input.rest == row_bytes(result) + input.rest
+  }
+
   bytes = next_bytes(edit input, width.ceil_div(4))
   var marks = List<Mark>()
   for at in 0..4 * bytes.size {
-    code = (bytes[at / 4] >> (6 - 2 * (at % 4))) & 3
+    invariant marks.size == min(at, width)
+    invariant every done in 0..at { mark_bits(marks, done) == two_bits(bytes, done) }
+
+    code = two_bits(bytes, at)
     if at < width {
       marks.push(Mark.all.first_where(each => each.code == code) else fail :bad_mark)
     } else if code != 0 {
@@ -87,7 +142,17 @@ fn read_row(edit input: Cursor, width: Length) -> List<Mark> fails Refusal {
     }
   }
 
+  prove every index in 0..bytes.size { bytes[index] == four_marks(marks, 4 * index) } by {
+    byte_is_its_bits(bytes, index)
+  }
+
   marks
+}
+
+inline fn two_bits(bytes: [u8], at: Size) -> u8 {
+  require at < 4 * bytes.size
+
+  (bytes[at / 4] >> (6 - 2 * (at % 4))) & 3
 }
 
 fn next_byte(edit input: Cursor) -> u8 fails Refusal {
@@ -96,4 +161,53 @@ fn next_byte(edit input: Cursor) -> u8 fails Refusal {
 
 fn next_bytes(edit input: Cursor, count: Int) -> [u8] fails Refusal {
   input.bytes(count) catch _ { fail :cut_short }
+}
+
+// How a device packs a request, as PROTOCOL.md gives it. The magic and the id are left to `id_of`.
+pub spec fn spells(datagram: [u8], asked: Request) -> Bool {
+  datagram.size >= 512
+    and datagram[8] == 1
+    and [Detail.nudge, Detail.explanation, Detail.cells].get(datagram[9]) == asked.detail
+    and spells_puzzle(datagram[10..], asked.puzzle)
+}
+
+spec fn spells_puzzle(bytes: [u8], puzzle: Puzzle) -> Bool {
+  (width, height) = (puzzle.column_clues.size, puzzle.row_clues.size)
+  packed = [u8.wrap(width), u8.wrap(height)]
+    + puzzle.row_clues.flat_map(clue_bytes)
+    + puzzle.column_clues.flat_map(clue_bytes)
+    + puzzle.marks.flat_map(row_bytes)
+  1 <= width <= 100
+    and 1 <= height <= 100
+    and all_fit(puzzle.row_clues, width)
+    and all_fit(puzzle.column_clues, height)
+    and bytes.starts_with(packed)
+    and every byte in bytes[packed.size..] { byte == 0 }
+}
+
+spec fn all_fit(clues: [List<Length>], size: Int) -> Bool {
+  every clue in clues { fits(clue, size) }
+}
+
+spec fn clue_bytes(clue: List<Length>) -> List<u8> {
+  [u8.wrap(clue.size)] + clue.map(run => u8(run))
+}
+
+spec fn row_bytes(row: List<Mark>) -> List<u8> {
+  range_list(0, (row.size + 3) / 4).map(index => u8(four_marks(row, 4 * index)))
+}
+
+spec fn four_marks(row: [Mark], at: Int) -> Int {
+  64 * mark_bits(row, at)
+    + 16 * mark_bits(row, at + 1)
+    + 4 * mark_bits(row, at + 2)
+    + mark_bits(row, at + 3)
+}
+
+spec fn mark_bits(row: [Mark], at: Int) -> Int {
+  match row.get(at) {
+    some(:shaded) => 1
+    some(:crossed) => 2
+    some(:unknown) | none => 0
+  }
 }
