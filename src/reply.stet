@@ -3,7 +3,7 @@
 import ./advice { Advice, advise }
 import ./fault { Fault }
 import ./puzzle { LineId }
-import ./request { Detail, Refusal }
+import ./request { Detail, Refusal, Request }
 import ./step { Reveal }
 import ./technique { Technique }
 import ./wording
@@ -32,6 +32,13 @@ pub fn to(datagram: [u8]) -> List<u8>? {
   claim if result is some(bytes) { bytes.starts_with("OGH!".bytes + datagram[4..8] + [1]) }
   claim if result is some(bytes) and request.decode(datagram) returns asked {
     tells(bytes, advise(asked.puzzle), asked.detail)
+  }
+
+  // Whatever puzzle a device packs, the reply is about that one.
+  claim every sent: Request {
+    if result is some(bytes) and request.spells(datagram, sent) {
+      tells(bytes, advise(sent.puzzle), sent.detail)
+    }
   }
 
   claim if result is some(bytes) and request.decode(datagram) fails refusal {

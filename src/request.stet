@@ -49,6 +49,11 @@ pub fn decode(datagram: [u8]) -> Request fails Refusal {
   // What's read is what was sent.
   claim if succeeds { spells(datagram, result) }
 
+  // A request that keeps to the protocol is never refused.
+  claim every asked: Request {
+    if spells(datagram, asked) { succeeds and result == asked }
+  }
+
   var input = cursor.new(datagram)
   _ = next_bytes(edit input, magic.size + id_size)
   if next_byte(edit input) != version { fail :unknown_version }
@@ -61,6 +66,9 @@ pub fn decode(datagram: [u8]) -> Request fails Refusal {
 
 fn read_puzzle(edit input: Cursor) -> Puzzle fails Refusal {
   claim if succeeds { spells_puzzle(old input.rest, result) }
+  claim every sent: Puzzle {
+    if spells_puzzle(old input.rest, sent) { succeeds and result == sent }
+  }
 
   width = Length.of(next_byte(edit input)) else fail :bad_size
   height = Length.of(next_byte(edit input)) else fail :bad_size
@@ -81,10 +89,17 @@ fn read_clues(edit input: Cursor, count: Length, line_size: Length) -> List<List
       and old input.rest == result.flat_map(clue_bytes) + input.rest
   }
 
+  claim every sent: List<List<Length>> {
+    if begins_with_clues(old input.rest, sent, count, line_size) { succeeds and result == sent }
+  }
+
   var found = List<List<Length>>()
   for done in 0..count {
     invariant found.size == done and all_fit(found, line_size)
     invariant old input.rest == found.flat_map(clue_bytes) + input.rest
+    invariant every sent: List<List<Length>> {
+      if begins_with_clues(old input.rest, sent, count, line_size) { found == sent[..done] }
+    }
 
     found.push(read_clue(edit input, line_size))
   }
@@ -95,6 +110,12 @@ fn read_clues(edit input: Cursor, count: Length, line_size: Length) -> List<List
 fn read_clue(edit input: Cursor, line_size: Length) -> List<Length> fails Refusal {
   claim if succeeds {
     fits(result, line_size) and old input.rest == clue_bytes(result) + input.rest
+  }
+
+  claim every sent: List<Length> {
+    if fits(sent, line_size) and (old input.rest).starts_with(clue_bytes(sent)) {
+      succeeds and result == sent
+    }
   }
 
   run_count = next_byte(edit input)
@@ -111,10 +132,17 @@ fn read_rows(edit input: Cursor, count: Length, width: Length) -> List<List<Mark
       and old input.rest == result.flat_map(row_bytes) + input.rest
   }
 
+  claim every sent: List<List<Mark>> {
+    if begins_with_rows(old input.rest, sent, count, width) { succeeds and result == sent }
+  }
+
   var found = List<List<Mark>>()
   for done in 0..count {
     invariant found.size == done and found.all(row => row.size == width)
     invariant old input.rest == found.flat_map(row_bytes) + input.rest
+    invariant every sent: List<List<Mark>> {
+      if begins_with_rows(old input.rest, sent, count, width) { found == sent[..done] }
+    }
 
     found.push(read_row(edit input, width))
   }
@@ -126,6 +154,12 @@ fn read_rows(edit input: Cursor, count: Length, width: Length) -> List<List<Mark
 fn read_row(edit input: Cursor, width: Length) -> List<Mark> fails Refusal {
   claim if succeeds {
     result.size == width and old input.rest == row_bytes(result) + input.rest
+  }
+
+  claim every sent: List<Mark> {
+    if sent.size == width and (old input.rest).starts_with(row_bytes(sent)) {
+      succeeds and result == sent
+    }
   }
 
   bytes = next_bytes(edit input, width.ceil_div(4))
