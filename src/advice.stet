@@ -12,9 +12,7 @@ pub spec fn is_right(advice: Advice, puzzle: Puzzle) -> Bool {
     :hint(id, step) =>
       has_no_contradiction(puzzle) and puzzle.has(id) and step.follows_from(puzzle.line(id))
     :contradiction(id, _) => puzzle.has(id) and not puzzle.line(id).can_be_finished()
-    :solved => has_no_contradiction(puzzle) and every id: LineId {
-      if puzzle.has(id) { puzzle.line(id).shows_clue() }
-    }
+    :solved => has_no_contradiction(puzzle) and is_solved(puzzle)
     :stuck => has_no_contradiction(puzzle) and every id: LineId {
       if puzzle.has(id) { gives_nothing(puzzle.line(id)) }
     }
@@ -27,10 +25,17 @@ spec fn has_no_contradiction(puzzle: Puzzle) -> Bool {
   }
 }
 
+spec fn is_solved(puzzle: Puzzle) -> Bool {
+  every id: LineId {
+    if puzzle.has(id) { puzzle.line(id).is_solved() }
+  }
+}
+
 pub fn advise(puzzle: Puzzle) -> Advice {
   claim is_right(result, puzzle)
+  claim if is_solved(puzzle) { result is :solved }
 
-  var steps = List<(LineId, Step)>(), is_solved = true
+  var steps = List<(LineId, Step)>(), shows_every_clue = true
   ids = puzzle.line_ids()
   for done, id in ids {
     invariant every seen in ids[..done] { puzzle.line(seen).can_be_finished() }
@@ -42,17 +47,15 @@ pub fn advise(puzzle: Puzzle) -> Advice {
       every seen in ids[..done] { gives_nothing(puzzle.line(seen)) }
     }
 
-    invariant if is_solved {
-      every seen in ids[..done] { puzzle.line(seen).shows_clue() }
-    }
+    invariant shows_every_clue == every seen in ids[..done] { puzzle.line(seen).is_solved() }
 
     line = puzzle.line(id)
     cells = solver.solve(line) else return :contradiction(id, fault.diagnose(line))
     if step.easiest(line, cells) is some(found) { steps.push((id, found)) }
-    if not line.shows_clue() { is_solved = false }
+    if not line.shows_clue() { shows_every_clue = false }
   }
 
-  if is_solved { return :solved }
+  if shows_every_clue { return :solved }
   (id, easiest) = steps.min_by(((_, each)) => Int(each.technique)) else return :stuck
   :hint(id, easiest)
 }

@@ -66,10 +66,26 @@ pub spec fn Line.can_have(self, at: Int, value: Value) -> Bool {
   any values: List<Value> { @has_solution(values) and values.get(at) == value }
 }
 
+// The picture that the marks show, if whatever isn't shaded is left blank.
+pub spec fn as_drawn(marks: [Mark]) -> [Value] {
+  marks.map(mark => if mark is :shaded { Value.shaded } else { Value.blank })
+}
+
+pub spec fn Line.is_solved(self) -> Bool { @has_solution(as_drawn(@marks)) }
+
+spec fn sizes_of(spans: [Span]) -> [Int] { spans.map(span => span.end - span.start) }
+
 // Lists each unbroken group of shaded marks. A block may be only a part of its run.
 pub fn shaded_blocks(marks: [Mark]) -> List<Span> {
+  claim sizes_of(result) == runs_of(as_drawn(marks), 0)
+
   var blocks = List<Span>(), start = 0
   for at, mark in marks {
+    invariant 0 <= start <= at
+    invariant runs_of(as_drawn(marks), 0)
+      == sizes_of(blocks)
+        + runs_of(as_drawn(marks)[at..], if marks.get(at) == Mark.shaded { at - start } else { 0 })
+
     if mark is not :shaded {
       start = at + 1
     } else if marks.get(at + 1) != Mark.shaded {
@@ -81,7 +97,11 @@ pub fn shaded_blocks(marks: [Mark]) -> List<Span> {
 }
 
 // Many players never cross out their blanks, so only the shaded marks count.
-pub fn Line.shows_clue(self) -> Bool { shaded_blocks(@marks).map(block => block.size()) == @clue }
+pub fn Line.shows_clue(self) -> Bool {
+  claim result == @is_solved()
+
+  shaded_blocks(@marks).map(block => block.size()) == @clue
+}
 
 pub spec fn fits(clue: [Length], size: Int) -> Bool { clue.sum() + clue.size - 1 <= size }
 
