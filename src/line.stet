@@ -1,5 +1,7 @@
 // One row or column, with its clue and the player's marks.
 
+part proofs/line
+
 pub const max_size = 100
 
 // The number of cells in a line, or in a run of shaded cells.

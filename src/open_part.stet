@@ -1,6 +1,8 @@
 // A player ticks off the finished runs at each end of a line, and treats what's left as a shorter
 // line with a shorter clue.
 
+part proofs/open_part
+
 import ./line { Count, Length, Line, Mark, Position, Span, room_needed, shaded_blocks }
 
 pub type Side = start | end
@@ -10,8 +12,31 @@ pub data Run { index: Position, length: Length }
 
 pub data OpenPart { span: Span, runs: List<Run> }
 
-// The line must have an unmarked cell, and mustn't contradict its clue.
+// The cells from `start` up to `end` include every unmarked one, and no run goes past them.
+pub spec fn is_fenced(marks: [Mark], start: Int, end: Int) -> Bool {
+  0 <= start < end <= marks.size
+    and (start == 0 or marks[start - 1] is :crossed)
+    and (end == marks.size or marks[end] is :crossed)
+    and every at, mark in marks {
+      if mark is :unknown { start <= at < end }
+    }
+}
+
+// However the line is finished, this part of it has just these runs.
+pub spec fn OpenPart.belongs_to(self, line: Line) -> Bool {
+  lengths = @runs.map(run => run.length)
+  is_fenced(line.marks, @span.start, @span.end)
+    and fits(lengths, @span.size())
+    and every values: List<Value> {
+      if line.has_solution(values) { runs_of(values[@span.start..@span.end], 0) == lengths }
+    }
+}
+
 pub fn of(line: Line) -> OpenPart {
+  proved require line.can_be_finished(), line.marks.has(:unknown)
+  claim never panics
+  claim result.belongs_to(line)
+
   marks = line.marks
   var start = marks.find(:unknown) else panic("the line is full")
   var end = 1 + (marks.find_last_where(mark => mark is :unknown) else panic("the line is full"))
@@ -20,11 +45,14 @@ pub fn of(line: Line) -> OpenPart {
   while marks.get(start - 1) == Mark.shaded { start -= 1 }
   while marks.get(end) == Mark.shaded { end += 1 }
 
-  var runs = List<Run>()
-  for index in shaded_blocks(marks[..start]).size
-      ..line.clue.size - shaded_blocks(marks[end..]).size {
-    runs.push(Run { index, length: line.clue[index] })
+  (before, after) = (shaded_blocks(marks[..start]).size, shaded_blocks(marks[end..]).size)
+  prove can_tick_off(line, start, end, before, after) by {
+    finished_runs_tick_off(line, start, end)
   }
+
+  var runs = List<Run>()
+  for index in before..line.clue.size - after { runs.push(Run { index, length: line.clue[index] }) }
+  prove runs.map(run => run.length) == line.clue[before..line.clue.size - after]
 
   OpenPart { span: Span { start, end }, runs }
 }

@@ -3,7 +3,7 @@
 
 import ./line { Count, Length, Line, Mark, Position, Span, Value }
 import ./open_part { OpenPart, Run, Side }
-import ./solver { Cell }
+import ./solver { Cell, describes }
 
 // From the easiest to the hardest. Devices know the codes, so keep them if the order changes.
 pub table Technique | code: u8 {
@@ -47,8 +47,11 @@ fn cross(reason: Reason) -> Deduction { Deduction { value: :blank, reason } }
 
 // An unfinished line that doesn't contradict its clue, with what the techniques need to know.
 pub type Study { line: Line, cells: List<Cell>, open: OpenPart }
+  claim @line.can_be_finished() and describes(@cells, @line) and @open.belongs_to(@line)
 
 pub fn Study.new(take line: Line, take cells: List<Cell>) -> Study {
+  proved require line.can_be_finished(), line.marks.has(:unknown), describes(cells, line)
+
   open = open_part.of(line)
   Study { line, cells, open }
 }
