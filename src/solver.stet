@@ -23,6 +23,15 @@ pub spec fn describes(cells: [Cell], line: Line) -> Bool {
   cells.size == line.marks.size and every at, cell in cells {
     cell.can_be_shaded == line.can_have(at, :shaded)
       and cell.can_be_blank == line.can_have(at, :blank)
+      and cell.agrees_with_section(line.clue.size)
+  }
+}
+
+pub spec fn Cell.agrees_with_section(self, run_count: Int) -> Bool {
+  match @always_in {
+    some(:run(index)) => not @can_be_blank and index < run_count
+    some(:gap(runs_before)) => not @can_be_shaded and runs_before <= run_count
+    none => true
   }
 }
 
@@ -52,11 +61,13 @@ pub fn solve(line: Line) -> List<Cell>? {
 
 fn pattern_of(clue: [Length]) -> List<Value> {
   claim is_pattern(result) and runs_of(result[1..], 0) == clue
+  claim blanks_in(result) == clue.size + 1
 
   var pattern: List<Value> = [:blank]
   for done, run in clue {
     // The pattern so far is that of the runs so far.
     invariant is_pattern(pattern) and runs_of(pattern, 0) == clue[..done]
+    invariant blanks_in(pattern) == done + 1
 
     proof adds_run(pattern, 0, List.filled(run, Value.shaded))
     pattern.grow_by(run, :shaded)
@@ -110,6 +121,8 @@ fn finish_table(pattern: [Value], marks: [Mark]) -> List<List<Bool>> {
 
 fn cell_of(pattern: [Value], reaches: [Bool], finishes: [Bool]) -> Cell {
   require reaches.size == pattern.size, finishes.size == pattern.size
+  proved require is_pattern(pattern)
+  claim result.agrees_with_section(blanks_in(pattern) - 1)
   claim result.can_be_shaded == any place in 0..pattern.size {
     reaches[place] and finishes[place] and pattern[place] is :shaded
   }
@@ -120,6 +133,11 @@ fn cell_of(pattern: [Value], reaches: [Bool], finishes: [Bool]) -> Cell {
 
   var can_be_shaded = false, can_be_blank = false, runs_before = 0, sections = List<Section>()
   for place, value in pattern {
+    invariant runs_before == max(blanks_in(pattern[..place]) - 1, 0)
+    invariant can_be_shaded == sections.any(each => each is :run(_))
+    invariant can_be_blank == sections.any(each => each is :gap(_))
+    invariant every each in sections { is_section_of(each, pattern) }
+
     if place > 0 and value is :blank { runs_before += 1 }
     if not (reaches[place] and finishes[place]) { continue }
     if value is :shaded { can_be_shaded = true } else { can_be_blank = true }

@@ -1,6 +1,8 @@
 // The ways in which a person works out a cell. The solver says what is true of a line, and these
 // say how someone could see it.
 
+part proofs/technique
+
 import ./line { Count, Length, Line, Mark, Position, Span, Value }
 import ./open_part { OpenPart, Run, Side }
 import ./solver { Cell, describes }
@@ -56,10 +58,19 @@ pub fn Study.new(take line: Line, take cells: List<Cell>) -> Study {
   Study { line, cells, open }
 }
 
+// If the cell is unmarked, it has the deduced value however the line is finished.
+pub spec fn is_sound(deduction: Deduction?, line: Line, at: Int) -> Bool {
+  if deduction is some(found) and line.marks.get(at) == Mark.unknown {
+    every values: List<Value> {
+      if line.has_solution(values) { values[at] == found.value }
+    }
+  }
+}
+
 // Tries one technique on an unmarked cell.
 pub fn Study.deduce(self, technique: Technique, at: Position) -> Deduction? {
   match technique {
-    :empty_clue => if @line.clue.is_empty() { cross(:empty_clue) } else { none }
+    :empty_clue => @empty_clue()
     :all_shaded => @all_shaded()
     :exact_fit => @exact_fit(at)
     :no_spare_cells => @no_spare_cells()
@@ -75,7 +86,19 @@ pub fn Study.deduce(self, technique: Technique, at: Position) -> Deduction? {
   }
 }
 
+fn Study.empty_clue(self) -> Deduction? {
+  claim every at in 0..@line.marks.size { is_sound(result, @line, at) } by {
+    counting_settles(@line, at)
+  }
+
+  if @line.clue.is_empty() { cross(:empty_clue) } else { none }
+}
+
 fn Study.all_shaded(self) -> Deduction? {
+  claim every at in 0..@line.marks.size { is_sound(result, @line, at) } by {
+    counting_settles(@line, at)
+  }
+
   shaded = @line.marks.count(mark => mark is :shaded)
   if shaded == @line.clue.sum() { cross(:all_shaded(shaded)) } else { none }
 }
@@ -87,6 +110,10 @@ fn Study.exact_fit(self, at: Position) -> Deduction? {
 }
 
 fn Study.no_spare_cells(self) -> Deduction? {
+  claim every at in 0..@line.marks.size { is_sound(result, @line, at) } by {
+    counting_settles(@line, at)
+  }
+
   uncrossed = @line.marks.count(mark => mark is not :crossed)
   if uncrossed == @line.clue.sum() { shade(:no_spare_cells(uncrossed)) } else { none }
 }
@@ -168,11 +195,15 @@ fn Study.keep_apart(self, at: Position) -> Deduction? {
 
 // This is overlap again, but the marks limit how far the run can slide.
 fn Study.squeezed_run(self, at: Position) -> Deduction? {
+  claim is_sound(result, @line, at)
+
   some(:run(index)) = @cells[at].always_in else return none
   shade(:squeezed_run(Run { index, length: @line.clue[index] }))
 }
 
 fn Study.out_of_reach(self, at: Position) -> Deduction? {
+  claim is_sound(result, @line, at)
+
   some(:gap(runs_before)) = @cells[at].always_in else return none
   cross(:out_of_reach(@run_at(runs_before - 1), @run_at(runs_before)))
 }

@@ -23,3 +23,12 @@ pub proof fn runs_split(values: [Value], open: Int, cut: Int) {
     runs_split(values[1..], if values[0] is :shaded { open + 1 } else { 0 }, cut - 1)
   }
 }
+
+pub proof fn runs_add_up(values: [Value], open: Int) {
+  require open >= 0
+  claim runs_of(values, open).sum() == open + values.count(value => value is :shaded)
+
+  if values.size > 0 {
+    runs_add_up(values[1..], if values[0] is :shaded { open + 1 } else { 0 })
+  }
+}

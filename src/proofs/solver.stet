@@ -11,6 +11,15 @@ spec fn is_pattern(pattern: [Value]) -> Bool {
     }
 }
 
+spec fn blanks_in(pattern: [Value]) -> Int { pattern.count(value => value is :blank) }
+
+spec fn is_section_of(section: Section, pattern: [Value]) -> Bool {
+  match section {
+    :run(index) => index < blanks_in(pattern) - 1
+    :gap(runs_before) => runs_before < blanks_in(pattern)
+  }
+}
+
 // Whether a walk may go between these places, for the cell at `at`.
 spec fn can_step(pattern: [Value], marks: [Mark], at: Int, place: Int, next: Int) -> Bool {
   0 <= at < marks.size
