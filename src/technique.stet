@@ -120,6 +120,8 @@ fn Study.no_spare_cells(self) -> Deduction? {
 
 // A shaded cell at the very edge fixes the whole run, and the blank after it.
 fn Study.edge_run(self, side: Side, at: Position) -> Deduction? {
+  claim is_sound(result, @line, at) by { solutions_are_laid_out(self) }
+
   edge = @open.outermost_cell(side)
   if @line.marks[edge] is not :shaded { return none }
 
@@ -168,6 +170,8 @@ fn Study.small_gap(self, at: Position) -> Deduction? {
 // If the outermost run can't fit outside a shaded cell, it covers that cell, and goes on at least
 // as far as it would from the edge.
 fn Study.near_edge(self, side: Side, at: Position) -> Deduction? {
+  claim is_sound(result, @line, at) by { solutions_are_laid_out(self) }
+
   run = try @open.outermost_run(side)
   outside = @open.cells_outside(side, at)
   if outside.size() >= run.length { return none }
