@@ -58,6 +58,7 @@ fn forced_cells(line: Line, cells: [Cell]) -> List<Reveal> {
 
 // A technique only chooses among the forced cells, so a slip in one can't reveal a wrong cell.
 fn step_by(technique: Technique, study: Study, forced: [Reveal]) -> Step? {
+  proved require every cell in forced { follows(study.line, cell.at, cell.value) }
   claim if result is some(step) {
     every cell in step.reveals { forced.has(cell) }
   }

@@ -48,7 +48,7 @@ fn shade(reason: Reason) -> Deduction { Deduction { value: :shaded, reason } }
 fn cross(reason: Reason) -> Deduction { Deduction { value: :blank, reason } }
 
 // An unfinished line that doesn't contradict its clue, with what the techniques need to know.
-pub type Study { line: Line, cells: List<Cell>, open: OpenPart }
+pub type Study { pub readonly line: Line, cells: List<Cell>, open: OpenPart }
   claim @line.can_be_finished() and describes(@cells, @line) and @open.belongs_to(@line)
 
 pub fn Study.new(take line: Line, take cells: List<Cell>) -> Study {
@@ -69,13 +69,16 @@ pub spec fn is_sound(deduction: Deduction?, line: Line, at: Int) -> Bool {
 
 // Tries one technique on an unmarked cell.
 pub fn Study.deduce(self, technique: Technique, at: Position) -> Deduction? {
+  proved require at < @line.marks.size
+  claim is_sound(result, @line, at)
+
   match technique {
     :empty_clue => @empty_clue()
     :all_shaded => @all_shaded()
     :exact_fit => @exact_fit(at)
     :no_spare_cells => @no_spare_cells()
     :edge_run => @edge_run(:start, at) else @edge_run(:end, at)
-    :overlap => shade(:overlap(try @run_overlapping(at), @open.span, @open.slack()))
+    :overlap => @overlap(at)
     :longest_run => @longest_run(at)
     :small_gap => @small_gap(at)
     :near_edge => @near_edge(:start, at) else @near_edge(:end, at)
@@ -104,6 +107,8 @@ fn Study.all_shaded(self) -> Deduction? {
 }
 
 fn Study.exact_fit(self, at: Position) -> Deduction? {
+  claim is_sound(result, @line, at) by { overlap_settles(self, at) }
+
   if @open.slack() > 0 { return none }
   reason = Reason.exact_fit(@open.span, if @open.runs is [only] { only } else { none })
   if @run_overlapping(at) is none { cross(reason) } else { shade(reason) }
@@ -137,12 +142,23 @@ fn Study.edge_run(self, side: Side, at: Position) -> Deduction? {
   }
 }
 
+fn Study.overlap(self, at: Position) -> Deduction? {
+  claim is_sound(result, @line, at) by { overlap_settles(self, at) }
+
+  shade(:overlap(try @run_overlapping(at), @open.span, @open.slack()))
+}
+
 // Finds the run that covers the cell both when all the runs are pushed to the start of the open
 // part, and when they're pushed to its end.
 fn Study.run_overlapping(self, at: Position) -> Run? {
+  claim (result is not none) == is_overlapped(@open, at)
+
   slack = @open.slack()
   var earliest: Int = @open.span.start
-  for run in @open.runs {
+  for done, run in @open.runs {
+    invariant earliest == earliest_start(@open, done)
+    invariant every nth in 0..done { not always_covers(@open, nth, at) }
+
     if earliest + slack <= at < earliest + run.length { return run }
     earliest += run.length + 1
   }
@@ -152,8 +168,12 @@ fn Study.run_overlapping(self, at: Position) -> Run? {
 
 // A block that's as long as the longest run can't grow.
 fn Study.longest_run(self, at: Position) -> Deduction? {
+  proved require at < @line.marks.size
+  claim is_sound(result, @line, at)
+
   longest = try @open.lengths().max()
   joined = @spread(at, mark => mark is :shaded)
+  proof joining_needs_a_run(self, at, joined)
   for block in [Span { start: joined.start, end: at }, Span { start: at + 1, end: joined.end }] {
     if block.size() == longest { return cross(:longest_run(block)) }
   }
@@ -162,6 +182,9 @@ fn Study.longest_run(self, at: Position) -> Deduction? {
 }
 
 fn Study.small_gap(self, at: Position) -> Deduction? {
+  proved require at < @line.marks.size
+  claim is_sound(result, @line, at) by { solutions_are_laid_out(self) }
+
   shortest = try @open.lengths().min()
   gap = @spread(at, mark => mark is not :crossed)
   if gap.size() < shortest { cross(:small_gap(gap, shortest)) } else { none }
@@ -187,8 +210,12 @@ fn Study.near_edge(self, side: Side, at: Position) -> Deduction? {
 }
 
 fn Study.keep_apart(self, at: Position) -> Deduction? {
+  proved require at < @line.marks.size
+  claim is_sound(result, @line, at)
+
   longest = try @open.lengths().max()
   joined = @spread(at, mark => mark is :shaded)
+  proof joining_needs_a_run(self, at, joined)
   is_between_blocks = joined.start < at < joined.end - 1
   if is_between_blocks and joined.size() > longest {
     cross(:keep_apart(joined, longest))
