@@ -32,6 +32,9 @@ spec fn is_solved(puzzle: Puzzle) -> Bool {
 }
 
 pub fn advise(puzzle: Puzzle) -> Advice {
+  proved require puzzle.clues_fit()
+  claim never panics
+  claim terminates
   claim is_right(result, puzzle)
   claim if is_solved(puzzle) { result is :solved }
 

@@ -1,6 +1,6 @@
 // Finds the plainest reason why a line contradicts its clue.
 
-import ./line { Count, Length, Line, Span, shaded_blocks }
+import ./line { Count, Length, Line, Span, fits, shaded_blocks }
 
 pub type Fault =
   | too_many_shaded(shaded: Count, wanted: Count)
@@ -19,6 +19,9 @@ pub fn Fault.code(self) -> u8 {
 
 // The line has to be one that the solver rejected.
 pub fn diagnose(line: Line) -> Fault {
+  proved require fits(line.clue, line.marks.size)
+  claim never panics
+
   wanted = line.clue.sum()
   shaded = line.marks.count(mark => mark is :shaded)
   if shaded > wanted { return :too_many_shaded(shaded, wanted) }

@@ -1,6 +1,6 @@
 // A whole grid, and the lines that it's made of.
 
-import ./line { Length, Line, Mark, Position, max_size }
+import ./line { Length, Line, Mark, Position, fits, max_size }
 
 pub table Axis | code: u8 {
   row          | 0
@@ -19,6 +19,11 @@ pub data Puzzle {
     and column_clues.size <= max_size
     and marks.size == row_clues.size
     and every row in marks { row.size == column_clues.size }
+
+pub spec fn Puzzle.clues_fit(self) -> Bool {
+  @row_clues.all(clue => fits(clue, @column_clues.size))
+    and @column_clues.all(clue => fits(clue, @row_clues.size))
+}
 
 pub fn Puzzle.has(self, id: LineId) -> Bool {
   id.index < if id.axis is :row { @row_clues.size } else { @column_clues.size }

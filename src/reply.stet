@@ -27,6 +27,10 @@ fn header(id: u32, status: Status) -> List<u8> {
 // Returns none for anything but a request. Two servers that refused each other's replies would
 // never stop.
 pub fn to(datagram: [u8]) -> List<u8>? {
+  // The server keeps nothing, so a request that went unanswered once would go unanswered each time.
+  claim never panics
+  claim terminates
+
   claim (result is not none) == (datagram.size >= 12 and datagram.starts_with("OGH?"))
   claim if result is some(bytes) { bytes.size <= datagram.size }
   claim if result is some(bytes) { bytes.starts_with("OGH!".bytes + datagram[4..8] + [1]) }
@@ -72,6 +76,8 @@ fn encode(id: u32, advice: Advice, detail: Detail) -> List<u8> {
 }
 
 fn about_line(line: LineId, detail: Detail, code: u8, reveals: [Reveal], text: Str) -> List<u8> {
+  proved require reveals.size <= 255
+
   var bytes: List<u8> = [line.axis.code, u8(line.index)]
 
   // A nudge leaves out even the technique, since most of them only ever shade or only ever cross.
@@ -84,6 +90,8 @@ fn about_line(line: LineId, detail: Detail, code: u8, reveals: [Reveal], text: S
 }
 
 fn cell_list(reveals: [Reveal]) -> List<u8> {
+  proved require reveals.size <= 255
+  claim never panics
   claim result.size == 1 + 2 * reveals.size and lists_cells(result, 0, reveals)
 
   var bytes: List<u8> = [u8(reveals.size)]

@@ -44,7 +44,8 @@ pub fn id_of(datagram: [u8]) -> u32? {
 }
 
 pub fn decode(datagram: [u8]) -> Request fails Refusal {
-  claim if succeeds { datagram.size >= min_size }
+  claim never panics
+  claim if succeeds { datagram.size >= min_size and result.puzzle.clues_fit() }
 
   // What's read is what was sent.
   claim if succeeds { spells(datagram, result) }

@@ -7,7 +7,7 @@
 
 part proofs/solver
 
-import ./line { Length, Line, Mark, Value, allows, keeps_marks, runs_of }
+import ./line { Length, Line, Mark, Value, allows, keeps_marks, max_size, runs_of }
 
 // One of the clue's runs, or the blanks before, between or after them.
 pub type Section = run(index: Size) | gap(runs_before: Size)
@@ -37,6 +37,8 @@ pub spec fn Cell.agrees_with_section(self, run_count: Int) -> Bool {
 
 // Returns none if the marks contradict the clue.
 pub fn solve(line: Line) -> List<Cell>? {
+  proved require line.clue.size <= max_size
+  claim never panics
   claim (result is not none) == line.can_be_finished()
   claim if result is some(cells) { describes(cells, line) }
 

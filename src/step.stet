@@ -28,6 +28,7 @@ pub spec fn Step.follows_from(self, line: Line) -> Bool {
 
 pub fn easiest(line: Line, cells: [Cell]) -> Step? {
   proved require line.can_be_finished(), describes(cells, line)
+  claim never panics
   claim if result is some(step) { step.follows_from(line) } else { gives_nothing(line) }
 
   forced = forced_cells(line, cells)
@@ -43,6 +44,7 @@ pub fn easiest(line: Line, cells: [Cell]) -> Step? {
 
 fn forced_cells(line: Line, cells: [Cell]) -> List<Reveal> {
   proved require line.can_be_finished(), describes(cells, line)
+  claim result.size <= max_size
   claim every cell in result { follows(line, cell.at, cell.value) }
   claim if result.is_empty() { gives_nothing(line) }
 
@@ -58,7 +60,10 @@ fn forced_cells(line: Line, cells: [Cell]) -> List<Reveal> {
 
 // A technique only chooses among the forced cells, so a slip in one can't reveal a wrong cell.
 fn step_by(technique: Technique, study: Study, forced: [Reveal]) -> Step? {
+  proved require forced.size <= max_size
   proved require every cell in forced { follows(study.line, cell.at, cell.value) }
+  claim never panics
+  claim if technique is :trial and not forced.is_empty() { result is not none }
   claim if result is some(step) {
     every cell in step.reveals { forced.has(cell) }
   }

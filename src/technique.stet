@@ -3,7 +3,7 @@
 
 part proofs/technique
 
-import ./line { Count, Length, Line, Mark, Position, Span, Value }
+import ./line { Count, Length, Line, Mark, Position, Span, Value, max_size }
 import ./open_part { OpenPart, Run, Side }
 import ./solver { Cell, describes }
 
@@ -48,12 +48,14 @@ fn shade(reason: Reason) -> Deduction { Deduction { value: :shaded, reason } }
 fn cross(reason: Reason) -> Deduction { Deduction { value: :blank, reason } }
 
 // An unfinished line that doesn't contradict its clue, with what the techniques need to know.
-pub type Study { pub readonly line: Line, cells: List<Cell>, open: OpenPart }
+pub type Study { pub readonly line: Line, pub readonly cells: List<Cell>, open: OpenPart }
   claim @line.can_be_finished() and describes(@cells, @line) and @open.belongs_to(@line)
+  claim @line.clue.size <= max_size
 
 pub fn Study.new(take line: Line, take cells: List<Cell>) -> Study {
   proved require line.can_be_finished(), line.marks.has(:unknown), describes(cells, line)
 
+  proof few_runs_fit(line)
   open = open_part.of(line)
   Study { line, cells, open }
 }
@@ -69,8 +71,10 @@ pub spec fn is_sound(deduction: Deduction?, line: Line, at: Int) -> Bool {
 
 // Tries one technique on an unmarked cell.
 pub fn Study.deduce(self, technique: Technique, at: Position) -> Deduction? {
-  proved require at < @line.marks.size
+  proved require @line.marks.get(at) == Mark.unknown
+  claim never panics
   claim is_sound(result, @line, at)
+  claim if technique is :trial and @cells[at].forced_value() is not none { result is not none }
 
   match technique {
     :empty_clue => @empty_clue()

@@ -12,6 +12,14 @@ pub proof fn runs_fit(values: [Value], open: Int) {
   }
 }
 
+pub proof fn few_runs_fit(line: Line) {
+  claim every values: List<Value> {
+    if line.has_solution(values) { line.clue.size <= max_size }
+  } by {
+    runs_fit(values, 0)
+  }
+}
+
 // A line can be cut in two anywhere but inside a run.
 pub proof fn runs_split(values: [Value], open: Int, cut: Int) {
   require open >= 0, 0 <= cut <= values.size

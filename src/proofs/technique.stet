@@ -2,7 +2,7 @@
 
 part of technique
 
-import /src/line { keeps_marks, runs_add_up, runs_of }
+import /src/line { few_runs_fit, keeps_marks, runs_add_up, runs_of }
 
 // Counting.
 
