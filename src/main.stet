@@ -13,6 +13,9 @@ import ./reply
 // Any datagram is read, so that a puzzle that's too large gets a refusal and not silence.
 const max_datagram_size = 65_535
 
+// Nothing is sent except by `answer`.
+claim never uses Udp except [net.listen_udp, Udp.receive, answer]
+
 data Options is cli.Cli {
   listen: net.Address,  // where devices send their puzzles
 }
@@ -29,6 +32,17 @@ fn next_datagram(socket: net.Socket) -> tasks.Next<Datagram> {
 }
 
 fn answer(socket: net.Socket, datagram: Datagram) {
+  claim never panics
+  claim never uses Udp except [Udp.reply]
+
+  // A request gets one reply, which goes to its sender, depends on nothing else and is no longer.
+  claim Udp.reply.calls.size == if reply.to(datagram.bytes) is none { 0 } else { 1 }
+  claim before Udp.reply(_, peer, sent) {
+    peer == datagram.sender
+      and reply.to(datagram.bytes) == sent
+      and sent.size <= datagram.bytes.size
+  }
+
   bytes = reply.to(datagram.bytes) else return
 
   // A reply that can't be sent is like one that's lost on the way.

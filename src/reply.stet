@@ -26,7 +26,7 @@ fn header(id: u32, status: Status) -> List<u8> {
 
 // Returns none for anything but a request. Two servers that refused each other's replies would
 // never stop.
-pub fn to(datagram: [u8]) -> List<u8>? {
+pub fn to(datagram: [u8]) -> List<u8>? uses nothing {
   // The server keeps nothing, so a request that went unanswered once would go unanswered each time.
   claim never panics
   claim terminates
