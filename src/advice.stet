@@ -3,7 +3,8 @@
 import ./fault { Fault }
 import ./puzzle { LineId, Puzzle }
 import ./solver
-import ./step { Step, gives_nothing }
+import ./step { Step, gives_nothing, works_on }
+import ./technique { Technique }
 
 pub type Advice = hint(LineId, Step) | contradiction(LineId, Fault) | solved | stuck
 
@@ -38,6 +39,13 @@ pub fn advise(puzzle: Puzzle) -> Advice {
   claim is_right(result, puzzle)
   claim if is_solved(puzzle) { result is :solved }
 
+  // No easier technique works on any line.
+  claim every id: LineId, other: Technique {
+    if result is :hint(_, step) and puzzle.has(id) and works_on(other, puzzle.line(id)) {
+      Int(step.technique) <= Int(other)
+    }
+  }
+
   var steps = List<(LineId, Step)>(), shows_every_clue = true
   ids = puzzle.line_ids()
   for done, id in ids {
@@ -48,6 +56,14 @@ pub fn advise(puzzle: Puzzle) -> Advice {
 
     invariant if steps.is_empty() {
       every seen in ids[..done] { gives_nothing(puzzle.line(seen)) }
+    }
+
+    invariant every seen in ids[..done] {
+      every other: Technique {
+        if works_on(other, puzzle.line(seen)) {
+          steps.any(each => Int(each.1.technique) <= Int(other))
+        }
+      }
     }
 
     invariant shows_every_clue == every seen in ids[..done] { puzzle.line(seen).is_solved() }

@@ -39,6 +39,7 @@ pub spec fn Cell.agrees_with_section(self, run_count: Int) -> Bool {
 pub fn solve(line: Line) -> List<Cell>? {
   proved require line.clue.size <= max_size
   claim never panics
+  claim terminates
   claim (result is not none) == line.can_be_finished()
   claim if result is some(cells) { describes(cells, line) }
 

@@ -26,20 +26,48 @@ pub spec fn Step.follows_from(self, line: Line) -> Bool {
   every cell in @reveals { follows(line, cell.at, cell.value) }
 }
 
+// Whether the technique finds some unmarked cell. That a technique finds all the cells that it
+// should is only tested.
+pub spec fn works_on(technique: Technique, line: Line) -> Bool {
+  line.clue.size <= max_size
+    and line.marks.has(:unknown)
+    and solver.solve(line) is some(cells)
+    and finds_a_cell(technique, Study(line, cells))
+}
+
+spec fn finds_a_cell(technique: Technique, study: Study) -> Bool {
+  any at, mark in study.line.marks { mark is :unknown and study.deduce(technique, at) is not none }
+}
+
 pub fn easiest(line: Line, cells: [Cell]) -> Step? {
   proved require line.can_be_finished(), describes(cells, line)
   claim never panics
   claim if result is some(step) { step.follows_from(line) } else { gives_nothing(line) }
+  claim every other: Technique {
+    if line.marks.has(:unknown) and finds_a_cell(other, Study(line, cells)) {
+      result is some(step) and Int(step.technique) <= Int(other)
+    }
+  }
 
   forced = forced_cells(line, cells)
   if forced.is_empty() { return none }
 
   study = Study(line, cells)
-  for technique in Technique.all {
+  for tried, technique in Technique.all {
+    invariant every easier: Technique {
+      if Int(easier) < tried { not finds_a_cell(easier, study) }
+    }
+
     if step_by(technique, study, forced) is some(step) { return step }
   }
 
   panic("trial explains any forced cell")
+}
+
+spec fn misses_no_cell(forced: [Reveal], line: Line) -> Bool {
+  every at in 0..line.marks.size {
+    if follows(line, at, :shaded) or follows(line, at, :blank) { forced.any(cell => cell.at == at) }
+  }
 }
 
 fn forced_cells(line: Line, cells: [Cell]) -> List<Reveal> {
@@ -47,6 +75,7 @@ fn forced_cells(line: Line, cells: [Cell]) -> List<Reveal> {
   claim result.size <= max_size
   claim every cell in result { follows(line, cell.at, cell.value) }
   claim if result.is_empty() { gives_nothing(line) }
+  claim misses_no_cell(result, line)
 
   var forced = List<Reveal>()
   for at, cell in cells {
@@ -60,16 +89,27 @@ fn forced_cells(line: Line, cells: [Cell]) -> List<Reveal> {
 
 // A technique only chooses among the forced cells, so a slip in one can't reveal a wrong cell.
 fn step_by(technique: Technique, study: Study, forced: [Reveal]) -> Step? {
-  proved require forced.size <= max_size
+  proved require forced.size <= max_size, misses_no_cell(forced, study.line)
   proved require every cell in forced { follows(study.line, cell.at, cell.value) }
   claim never panics
+  claim (result is not none) == finds_a_cell(technique, study)
   claim if technique is :trial and not forced.is_empty() { result is not none }
   claim if result is some(step) {
-    every cell in step.reveals { forced.has(cell) }
+    step.technique == technique and every cell in step.reveals { forced.has(cell) }
+  }
+
+  // Techniques are sound, so only the forced cells need to be tried.
+  prove every at, mark in study.line.marks {
+    if mark is :unknown and study.deduce(technique, at) is some(found) {
+      follows(study.line, at, found.value)
+    }
   }
 
   var reason: Reason? = none, reveals = List<Reveal>()
-  for cell in forced {
+  for done, cell in forced {
+    invariant (reason is none)
+      == every tried in forced[..done] { study.deduce(technique, tried.at) is none }
+
     deduction = study.deduce(technique, cell.at) else continue
     if deduction.value != cell.value { panic("a technique disagrees with the solver") }
     if reason is none { reason = deduction.reason }

@@ -54,6 +54,8 @@ pub type Study { pub readonly line: Line, pub readonly cells: List<Cell>, open: 
 
 pub fn Study.new(take line: Line, take cells: List<Cell>) -> Study {
   proved require line.can_be_finished(), line.marks.has(:unknown), describes(cells, line)
+  claim never panics
+  claim terminates
 
   proof few_runs_fit(line)
   open = open_part.of(line)
@@ -73,6 +75,7 @@ pub spec fn is_sound(deduction: Deduction?, line: Line, at: Int) -> Bool {
 pub fn Study.deduce(self, technique: Technique, at: Position) -> Deduction? {
   proved require @line.marks.get(at) == Mark.unknown
   claim never panics
+  claim terminates
   claim is_sound(result, @line, at)
   claim if technique is :trial and @cells[at].forced_value() is not none { result is not none }
 
