@@ -106,30 +106,41 @@ fn cell_list(reveals: [Reveal]) -> List<u8> {
 // What a device finds in a reply, at the offsets that the protocol gives.
 spec fn tells(bytes: [u8], advice: Advice, detail: Detail) -> Bool {
   bytes.size >= 10 and match advice {
-    :hint(line, step) => bytes[9] == 0
-      and tells_of_line(bytes, line, detail, technique_code(step.technique), step.reveals)
-    :contradiction(line, fault) =>
-      bytes[9] == 1 and tells_of_line(bytes, line, detail, fault_code(fault), [])
+    :hint(line, step) => {
+      text = wording.of_reason(step.reason, line.axis)
+      bytes[9] == 0
+        and names_line(bytes, line)
+        and gives_detail(bytes, detail, technique_code(step.technique), step.reveals, text)
+    }
+    :contradiction(line, fault) => {
+      text = wording.of_fault(fault, line.axis)
+      bytes[9] == 1
+        and names_line(bytes, line)
+        and gives_detail(bytes, detail, fault_code(fault), [], text)
+    }
     :solved => bytes[9] == 2 and bytes.size == 10
     :stuck => bytes[9] == 3 and bytes.size == 10
   }
 }
 
-spec fn tells_of_line(
-  bytes: [u8],
-  line: LineId,
-  detail: Detail,
-  code: u8,
-  reveals: [Reveal],
-) -> Bool {
+spec fn names_line(bytes: [u8], line: LineId) -> Bool {
   bytes.size >= 12
     and bytes[10] == (if line.axis is :row { 0 } else { 1 })
     and bytes[11] == line.index
-    and match detail {
-      :nudge => bytes.size == 12
-      :explanation => bytes.get(12) == code and lists_cells(bytes, 13, [])
-      :cells => bytes.get(12) == code and lists_cells(bytes, 13, reveals)
-    }
+}
+
+spec fn gives_detail(bytes: [u8], detail: Detail, code: u8, reveals: [Reveal], text: Str) -> Bool {
+  match detail {
+    :nudge => bytes.size == 12
+    :explanation => explains(bytes, code, [], text)
+    :cells => explains(bytes, code, reveals, text)
+  }
+}
+
+spec fn explains(bytes: [u8], code: u8, reveals: [Reveal], text: Str) -> Bool {
+  lists_cells(bytes, 13, reveals)
+    and bytes[12] == code
+    and bytes[14 + 2 * reveals.size..] == text.bytes
 }
 
 spec fn lists_cells(bytes: [u8], offset: Size, reveals: [Reveal]) -> Bool {

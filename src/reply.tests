@@ -75,3 +75,10 @@ test "each fault has the code that PROTOCOL.md gives it, and reveals nothing" {
   expect ask_about([2, 1], ".###..") == (1, 3, ".###..")
   expect ask_about([3], "..x..") == (1, 4, "..x..")
 }
+
+test "a column's cells are named by their rows, and a row's by their columns" {
+  expect ask("#x #x x#", ".. .. ..", 1).contains("rows 1 to 3")
+  expect ask("##x xx#", "... ...", 1).contains("columns 1 to 3")
+  expect ask("#x x# #x", "#. #. ..", 1).contains("The shading in rows 1 to 2")
+  expect ask("#x# x#x", "##. ...", 1).contains("The shading in columns 1 to 2")
+}

@@ -12,6 +12,7 @@ const max_text_size = 298
 // `axis` is the direction of the line that's being explained.
 pub fn of_reason(reason: Reason, axis: Axis) -> Text {
   claim result.size <= max_text_size
+  claim result.is_ascii()
 
   match reason {
     :empty_clue => "The clue has no runs, so there's nothing to shade in this {axis.name}."
@@ -55,6 +56,7 @@ pub fn of_reason(reason: Reason, axis: Axis) -> Text {
 
 pub fn of_fault(fault: Fault, axis: Axis) -> Text {
   claim result.size <= max_text_size
+  claim result.is_ascii()
 
   match fault {
     :too_many_shaded(shaded, wanted) =>

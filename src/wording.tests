@@ -18,10 +18,12 @@ test "each reason quotes the numbers of its own line" {
   expect words([3, 2], ".......#x", :column)
     .contains("below the shaded cell in row 8, so it's one end of the 2nd run (2)")
   expect words([4, 3], "..##......").contains("only 2 cells to spare in columns 1 to 10")
+  expect words([4, 3], "..##......").contains("less than the length of the 2nd run (3)")
   expect words([2, 1], "....##....").contains("in columns 5 to 6 is already")
   expect words([3], ".x......").ends_with("needs 3 cells, so none fits in column 1.")
   expect words([4], ".#........").contains("1st run (4) to the left of the shaded cell in column 2")
   expect words([2, 2], "...#.#...").contains("columns 4 to 6 would make a run of 3")
+  expect words([3, 2, 2], "###x...#.#...").ends_with("the longest that's left is 2.")
   expect words([4], "....#.#....").starts_with("Slide the 1st run (4)")
   expect words([2, 2], ".#.....#.").contains("between the 1st run (2) and the 2nd run (2)")
   expect words([3], "....#.....").contains("before the 1st run (3)")
@@ -35,6 +37,13 @@ test "so does each fault" {
   expect words([2, 1], ".###..", :column)
     == "The shading in rows 2 to 4 is 3 cells long, but the clue's longest run is 2."
   expect words([3], "..x..").starts_with("There's no way to fit the runs")
+}
+
+test "an edge is named by the way to it" {
+  expect words([3], "#.....").contains("open to the left of the shaded cell in column 1")
+  expect words([3], ".....#").contains("open to the right of the shaded cell in column 6")
+  expect words([3], "#.....", :column).contains("open above the shaded cell in row 1")
+  expect words([3], ".....#", :column).contains("open below the shaded cell in row 6")
 }
 
 expect name(Run { index: 11, length: 1 }) == "the 12th run (1)"
