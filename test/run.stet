@@ -11,6 +11,8 @@ fn request(id: Int, detail: u8, size: u8, puzzle: [u8]) -> List<u8> {
   bytes
 }
 
+const one_cell: List<u8> = [1, 1, 1, 1, 0]
+
 // An unmarked grid of 100 by 100, in which every line has the same clue.
 fn largest_puzzle(clue: [u8]) -> List<u8> {
   var bytes = List<u8>()
@@ -53,9 +55,14 @@ fn check_largest_requests(port: net.Port) {
 }
 
 fn check_many_devices(port: net.Port) {
-  one_cell: List<u8> = [1, 1, 1, 1, 0]
   devices = List.filled_by(100, id => send(port, request(id, 0, 1, one_cell)))
   for id, device in devices { check_reply(device, id, [0, 0, 0]) }
+}
+
+// On a stream, reading nothing would mean that the socket had closed.
+fn check_empty_datagram(port: net.Port) {
+  _ = send(port, [])
+  check_reply(send(port, request(4, 0, 1, one_cell)), 4, [0, 0, 0])
 }
 
 fn main() {
@@ -66,6 +73,7 @@ fn main() {
     else panic("the server didn't start")
   if Exec.stream(server, :output)?.next() is none { panic("the server didn't start") }
 
+  check_empty_datagram(port)
   check_largest_requests(port)
   check_many_devices(port)
   if exec.stop(server, :term, 10s) is not :exited(0) { panic("the server didn't stop cleanly") }
