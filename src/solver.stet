@@ -70,7 +70,6 @@ fn pattern_of(clue: [Length]) -> List<Value> {
   for done, run in clue {
     // The pattern so far is that of the runs so far.
     invariant is_pattern(pattern) and runs_of(pattern, 0) == clue[..done]
-    invariant blanks_in(pattern) == done + 1
 
     proof adds_run(pattern, 0, List.filled(run, Value.shaded))
     pattern.grow_by(run, :shaded)

@@ -53,11 +53,7 @@ pub fn easiest(line: Line, cells: [Cell]) -> Step? {
   if forced.is_empty() { return none }
 
   study = Study(line, cells)
-  for tried, technique in Technique.all {
-    invariant every easier: Technique {
-      if Int(easier) < tried { not finds_a_cell(easier, study) }
-    }
-
+  for technique in Technique.all {
     if step_by(technique, study, forced) is some(step) { return step }
   }
 

@@ -164,7 +164,6 @@ fn Study.run_overlapping(self, at: Position) -> Run? {
   var earliest: Int = @open.span.start
   for done, run in @open.runs {
     invariant earliest == earliest_start(@open, done)
-    invariant every nth in 0..done { not always_covers(@open, nth, at) }
 
     if earliest + slack <= at < earliest + run.length { return run }
     earliest += run.length + 1

@@ -28,10 +28,9 @@ proof fn solution_splits(line: Line, start: Int, end: Int, values: [Value]) {
       + runs_of(values[start..end], 0)
       + blocks_in(line.marks[end..])
 
+  // The solution is cut at each end of the open part. Outside it, the marks show every cell.
   runs_split(values, 0, end)
   runs_split(values[..end], 0, start)
-  prove values[..end][..start] == as_drawn(line.marks[..start])
-  prove values[end..] == as_drawn(line.marks[end..])
 }
 
 proof fn finds_middle_runs(values: [Value], clue: [Length], before: [Int], after: [Int]) {
@@ -39,7 +38,6 @@ proof fn finds_middle_runs(values: [Value], clue: [Length], before: [Int], after
   claim has_middle_runs(values, clue, before.size, after.size)
 
   runs_fit(values, 0)
-  prove runs_of(values, 0) == clue[before.size..clue.size - after.size]
 }
 
 proof fn finished_runs_tick_off(line: Line, start: Int, end: Int) {

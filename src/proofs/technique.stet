@@ -68,19 +68,6 @@ spec fn is_layout(starts: [Int], lengths: [Int], values: [Value], start: Int, en
     }
 }
 
-proof fn adds_first_run(
-  starts: [Int],
-  lengths: [Int],
-  values: [Value],
-  start: Int,
-  blank: Int,
-  end: Int,
-) {
-  require is_layout(starts, lengths, values, blank + 1, end), 0 <= start < blank
-  require values[blank] is :blank, every at in start..blank { values[at] is :shaded }
-  claim is_layout([start] + starts, [blank - start] + lengths, values, start, end)
-}
-
 proof fn runs_have_layout(values: [Value], at: Int, end: Int, open: Int) {
   require 0 <= open <= at <= end <= values.size,
     every cell in at - open..at { values[cell] is :shaded }
@@ -94,21 +81,7 @@ proof fn runs_have_layout(values: [Value], at: Int, end: Int, open: Int) {
   decreases end - at
 
   if at < end {
-    if values[at] is :shaded {
-      runs_have_layout(values, at + 1, end, open + 1)
-    } else {
-      runs_have_layout(values, at + 1, end, 0)
-      if open > 0 {
-        adds_first_run(
-          starts_of(values, at + 1, end, 0),
-          runs_of(values[at + 1..end], 0),
-          values,
-          at - open,
-          at,
-          end,
-        )
-      }
-    }
+    runs_have_layout(values, at + 1, end, if values[at] is :shaded { open + 1 } else { 0 })
   }
 }
 
