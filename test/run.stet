@@ -61,7 +61,7 @@ fn check_many_devices(port: net.Port) {
 
 // On a stream, reading nothing would mean that the socket had closed.
 fn check_empty_datagram(port: net.Port) {
-  _ = send(port, [])
+  Udp.close(send(port, []))
   check_reply(send(port, request(4, 0, 1, one_cell)), 4, [0, 0, 0])
 }
 
