@@ -38,3 +38,9 @@ expect decode(padded([1, 0, 1, 1, 0, 0, 0b11_000000])) fails :bad_mark
 expect decode(padded([1, 0, 100, 100])) fails :cut_short
 expect decode(padded([1, 0, 1, 1, 0, 0, 0b00_010000])) fails :bad_padding
 expect decode(padded([1, 0, 1, 1, 0, 0, 0, 1])) fails :bad_padding
+
+test "a datagram that ends just where a clue should begin is cut short" {
+  var fields: List<u8> = [1, 0, 100, 100]
+  for _ in 0..125 { fields.extend([3, 1, 1, 1]) }
+  expect decode(padded(fields)) fails :cut_short
+}

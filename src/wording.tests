@@ -46,5 +46,6 @@ test "an edge is named by the way to it" {
   expect words([3], ".....#", :column).contains("open below the shaded cell in row 6")
 }
 
+expect name(Run { index: 3, length: 1 }) == "the 4th run (1)"
 expect name(Run { index: 11, length: 1 }) == "the 12th run (1)"
 expect name(Run { index: 22, length: 1 }) == "the 23rd run (1)"
