@@ -3,7 +3,7 @@
 part proofs/request
 
 import cursor { Cursor }
-import ./line { Length, Mark, fits, room_needed }
+import ./line { Length, Mark, fits, max_size, room_needed }
 import ./puzzle { Puzzle }
 
 const magic = "OGH?"
@@ -36,6 +36,10 @@ pub table Detail | code: u8 {
 }
 
 pub data Request { detail: Detail, puzzle: Puzzle }
+
+// A claim about every Request only covers the grids that one can hold. That has to be all that the
+// protocol allows.
+claim max_size == 100
 
 // Returns the id that the reply has to repeat, or none if the datagram isn't a request at all.
 pub fn id_of(datagram: [u8]) -> u32? {
