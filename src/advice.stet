@@ -39,6 +39,9 @@ pub fn advise(puzzle: Puzzle) -> Advice {
   claim is_right(result, puzzle)
   claim if is_solved(puzzle) { result is :solved }
 
+  // A hint gives away no cell that its reason doesn't explain.
+  claim if result is :hint(id, step) { puzzle.has(id) and step.is_one_step_in(puzzle.line(id)) }
+
   // No easier technique works on any line.
   claim every id: LineId, other: Technique {
     if result is :hint(_, step) and puzzle.has(id) and works_on(other, puzzle.line(id)) {
@@ -51,7 +54,9 @@ pub fn advise(puzzle: Puzzle) -> Advice {
   for done, id in ids {
     invariant every seen in ids[..done] { puzzle.line(seen).can_be_finished() }
     invariant every each in steps {
-      puzzle.has(each.0) and each.1.follows_from(puzzle.line(each.0))
+      puzzle.has(each.0)
+        and each.1.follows_from(puzzle.line(each.0))
+        and each.1.is_one_step_in(puzzle.line(each.0))
     }
 
     invariant if steps.is_empty() {

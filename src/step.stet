@@ -1,8 +1,8 @@
 // Picks the easiest step in one line.
 
-import ./line { Line, Position, Value, max_size }
+import ./line { Line, Mark, Position, Value, max_size }
 import ./solver { Cell, describes }
-import ./technique { Reason, Study, Technique }
+import ./technique { Deduction, Reason, Study, Technique }
 
 pub data Reveal { at: Position, value: Value }
 
@@ -39,10 +39,29 @@ spec fn finds_a_cell(technique: Technique, study: Study) -> Bool {
   any at, mark in study.line.marks { mark is :unknown and study.deduce(technique, at) is not none }
 }
 
+// The step's technique finds each of its cells, and all for the one reason that the step gives.
+pub spec fn Step.is_one_step_in(self, line: Line) -> Bool {
+  line.clue.size <= max_size
+    and line.marks.has(:unknown)
+    and solver.solve(line) is some(cells)
+    and @is_found_by(Study(line, cells))
+}
+
+spec fn Step.is_found_by(self, study: Study) -> Bool {
+  every cell in @reveals {
+    study.line.marks.get(cell.at) == Mark.unknown
+      and study.deduce(@technique, cell.at) == Deduction { value: cell.value, reason: @reason }
+  }
+}
+
 pub fn easiest(line: Line, cells: [Cell]) -> Step? {
   proved require line.can_be_finished(), describes(cells, line)
   claim never panics
   claim if result is some(step) { step.follows_from(line) } else { gives_nothing(line) }
+  claim if result is some(step) {
+    line.marks.has(:unknown) and step.is_found_by(Study(line, cells))
+  }
+
   claim every other: Technique {
     if line.marks.has(:unknown) and finds_a_cell(other, Study(line, cells)) {
       result is some(step) and Int(step.technique) <= Int(other)
@@ -91,7 +110,9 @@ fn step_by(technique: Technique, study: Study, forced: [Reveal]) -> Step? {
   claim (result is not none) == finds_a_cell(technique, study)
   claim if technique is :trial and not forced.is_empty() { result is not none }
   claim if result is some(step) {
-    step.technique == technique and every cell in step.reveals { forced.has(cell) }
+    step.technique == technique
+      and step.is_found_by(study)
+      and every cell in step.reveals { forced.has(cell) }
   }
 
   // Techniques are sound, so only the forced cells need to be tried.
