@@ -55,7 +55,13 @@ fn serve(socket: net.Socket) -> Bool {
   tasks.workers<Datagram>(
     limits: tasks.request_limits,
     () => next_datagram(socket),
-    datagram => answer(socket, datagram),
+    datagram => {
+      // Answering twice would send a victim more than a forger sent.
+      claim answer.calls.size == 1
+      claim before answer(_, answered) { answered == datagram }
+
+      answer(socket, datagram)
+    },
   )
   tasks.is_canceled()
 }
