@@ -60,3 +60,11 @@ test "the server stops at once when it's told to" {
     expect since.exit_codes() == [0] and checkpoint().at - since.at < 1000
   })
 }
+
+test "a receive that brings nothing is tried again, and a broken socket is a failure" {
+  socket = net.listen_udp("127.0.0.1", 8090)
+  Udp.receive.answer_next(each(:refused, :timed_out))
+  Udp.receive.answer_next(each(:closed, :malformed))
+  expect tasks.within(1s, () => serve(socket)) == :whole(false)
+  expect Udp.receive.calls.size == 2
+}
