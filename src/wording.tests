@@ -44,6 +44,22 @@ test "an edge is named by the way to it" {
   expect words([3], ".....#").contains("open to the right of the shaded cell in column 6")
   expect words([3], "#.....", :column).contains("open above the shaded cell in row 1")
   expect words([3], ".....#", :column).contains("open below the shaded cell in row 6")
+  expect words([4], "........#.").contains("(4) to the right of the shaded cell in column 9")
+}
+
+// Turns what's said of a row into what should be said of a column.
+fn turned(text: Str) -> Text {
+  if text.contains("this row") { return text.replace("this row", "this column") }
+  text
+    .replace("column", "row")
+    .replace("to the left of", "above")
+    .replace("to the right of", "below")
+}
+
+test "any reason reads the same for a column as for a row, but turned" (reason: Reason) {
+  across = of_reason(reason, :row)
+  expect of_reason(reason, :column) == turned(across)
+  expect not across.contains(" row ") and not across.contains(" rows ")
 }
 
 expect name(Run { index: 3, length: 1 }) == "the 4th run (1)"
