@@ -38,6 +38,11 @@ pub fn puzzle_of(picture: Str, marks: Str) -> Puzzle {
   Puzzle { ..unmarked, marks: marks.words().map(row => marks_of(row)) }
 }
 
+// For clues that needn't have a picture.
+pub fn with_clues(rows: [List<Length>], columns: [List<Length>], marks: Str) -> Puzzle {
+  Puzzle { row_clues: rows, column_clues: columns, marks: marks.words().map(row => marks_of(row)) }
+}
+
 // Packs a request. It shares nothing with the server's reader.
 pub fn pack(puzzle: Puzzle, detail: u8, id: Str = "abcd") -> List<u8> {
   var bytes = concat(["OGH?", id])

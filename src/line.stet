@@ -24,9 +24,9 @@ pub table Mark | code: u8 {
 }
 
 // What a cell is in the finished picture.
-pub table Value | code: u8 {
-  shaded        | 1
-  blank         | 2
+pub table Value | code: u8 | mark: Mark {
+  shaded        | 1        | :shaded
+  blank         | 2        | :crossed
 }
 
 pub table allows(mark: Mark, value: Value) -> Bool {

@@ -9,6 +9,11 @@ pub table Axis | code: u8 {
 
 pub data LineId { axis: Axis, index: Position }
 
+// Returns the other line through the cell at `at`.
+pub fn LineId.crossing(self, at: Position) -> LineId {
+  LineId { axis: if @axis is :row { :column } else { :row }, index: at }
+}
+
 // `marks` has a list for each row.
 pub data Puzzle {
   row_clues: List<List<Length>>,
@@ -52,5 +57,14 @@ pub fn Puzzle.line(self, id: LineId) -> Line {
   match id.axis {
     :row => Line { clue: @row_clues[id.index], marks: @marks[id.index] }
     :column => Line { clue: @column_clues[id.index], marks: @marks.map(row => row[id.index]) }
+  }
+}
+
+pub fn Puzzle.put(edit self, id: LineId, at: Position, mark: Mark) {
+  require @has(id), @has(id.crossing(at))
+
+  match id.axis {
+    :row => @marks[id.index][at] = mark
+    :column => @marks[at][id.index] = mark
   }
 }

@@ -258,3 +258,23 @@ pub fn advice_for(puzzle: Puzzle) -> Advice {
 
   :stuck
 }
+
+// Goes over every line in turn, until a whole round changes nothing.
+pub fn worked_on(puzzle: Puzzle) -> Puzzle? {
+  var grid = copy puzzle
+  loop {
+    before = copy grid
+    for (id, line) in lines_of(before) {
+      ways = arrangements(line.clue, line.marks, 0)
+      if ways.is_empty() { return none }
+      for at, mark in line.marks {
+        (row, column) = if id.axis is :row { (id.index, at) } else { (at, id.index) }
+        shading = ways.count(way => way.any(place => place.covers(at)))
+        if mark is :unknown and shading == 0 { grid.marks[row][column] = :crossed }
+        if mark is :unknown and shading == ways.size { grid.marks[row][column] = :shaded }
+      }
+    }
+
+    if grid == before { return grid }
+  }
+}
