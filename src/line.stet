@@ -29,6 +29,8 @@ pub table Value | code: u8 | mark: Mark {
   blank         | 2        | :crossed
 }
 
+pub fn Mark.value(self) -> Value? { Value.all.first_where(value => value.mark == self) }
+
 pub table allows(mark: Mark, value: Value) -> Bool {
   :unknown | _       => true
   :shaded  | :shaded => true

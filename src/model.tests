@@ -1,5 +1,5 @@
-// A slow, plain account of a line, which tries every way to fill it in. It calls nothing of the
-// server's.
+// A slow, plain account of a line or a grid, which tries every way to fill it in. It calls nothing
+// of the server's.
 import random
 import ./device { clue_of, new_puzzle }
 import ./line { Length, Line, Mark }
@@ -24,6 +24,18 @@ fn fillings(marks: [Mark], choices: [Mark]) -> List<List<Mark>> {
 
 pub fn solutions(line: Line) -> List<List<Mark>> {
   fillings(line.marks, [:shaded, :crossed]).filter(filled => clue_of(filled) == line.clue)
+}
+
+// Lists every picture that fits the clues, whatever the marks are.
+pub fn pictures(puzzle: Puzzle) -> List<List<List<Mark>>> {
+  unmarked = List.filled(puzzle.column_clues.size, Mark.unknown)
+  var found: List<List<List<Mark>>> = [[]]
+  for clue in puzzle.row_clues {
+    rows = solutions(Line { clue, marks: unmarked })
+    found = found.flat_map(top => rows.map(row => top + [row]))
+  }
+
+  found.filter(picture => new_puzzle(picture).column_clues == puzzle.column_clues)
 }
 
 // Pairs every clue that fits with every set of marks, right or wrong.

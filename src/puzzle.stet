@@ -68,3 +68,7 @@ pub fn Puzzle.put(edit self, id: LineId, at: Position, mark: Mark) {
     :column => @marks[at][id.index] = mark
   }
 }
+
+pub fn Puzzle.unmarked(self) -> Puzzle {
+  Puzzle { ..self, marks: @marks.map(row => List.filled(row.size, Mark.unknown)) }
+}
