@@ -11,7 +11,7 @@ counts from 1.
 | 0 | 4 | `OGH?` |
 | 4 | 4 | Any id, which the reply repeats |
 | 8 | 1 | The version, 1 |
-| 9 | 1 | The detail: 0 for a nudge, 1 for an explanation, 2 for the cells |
+| 9 | 1 | The detail: 0 for a nudge, 1 for an explanation, 2 for the cells. Add 128 for a check |
 | 10 | 1 | The width, from 1 to 100 |
 | 11 | 1 | The height, from 1 to 100 |
 | 12 | | Each row's clue, and then each column's |
@@ -43,6 +43,11 @@ A datagram that's shorter than 12 bytes, or doesn't begin with `OGH?`, gets no r
 | 2 | Solved: the shaded cells match every clue, with or without crosses | Nothing |
 | 3 | Stuck: no single line gives a new cell | Nothing |
 | 4 | The request is refused | A byte with the refusal's code |
+| 5 | Some mark is wrong | A line, or nothing at detail 128 |
+| 6 | A dead end: no picture keeps all the marks, but no single one is known to be at fault | Nothing |
+| 7 | The clues clash, which is the publisher's mistake | Nothing |
+
+Only a checked request gets 5, 6 or 7.
 
 A line is given like this. A nudge ends after the first two fields.
 
@@ -50,10 +55,33 @@ A line is given like this. A nudge ends after the first two fields.
 |-|-|-|
 | 10 | 1 | 0 for a row, 1 for a column |
 | 11 | 1 | Which one |
-| 12 | 1 | The code of the hint's technique, or of the contradiction's fault |
-| 13 | 1 | The number of cells, n. It's 0 except in a hint with detail 2 |
+| 12 | 1 | The code of the hint's technique or the contradiction's fault, or the row's number of wrong marks |
+| 13 | 1 | The number of cells, n. It's 0 except in a hint with detail 2, and with detail 130 |
 | 14 | 2n | For each cell, its position along the line, and 1 to shade it or 2 to cross it |
 | 14 + 2n | The rest | The reasoning in English, as ASCII |
+
+## A check
+
+The details 128, 129 and 130 are the three levels, with the marks checked first.
+
+To *work on* a grid is to mark every cell that some single line forces, again and again, until nothing
+changes or some line can't be finished. The clues *clash* if the rows' and the columns' totals differ,
+or if working on the unmarked grid reaches a line that can't be finished. Otherwise the cells that
+this marks are *settled*. A mark is *wrong* if its cell is settled the other way. Clues that clash
+settle nothing.
+
+A checked request gets the first of these that applies.
+
+| If | Status | The reply |
+|-|-|-|
+| A line contradicts its clue | 1 | As without a check. At 130 it also lists that line's wrong marks |
+| The clues clash | 7 | |
+| Some mark is wrong | 5 | At 129, the topmost row that has one. At 130 it also lists that row's wrong marks |
+| Working on the player's grid reaches a line that can't be finished | 6 | |
+| Otherwise | 0, 2 or 3 | As without a check |
+
+Wrong marks are listed as a hint's cells are, in order along the line, each with the value that it
+should have. The English for status 5 is like "This row has 2 wrong marks, of 3 in the grid."
 
 ## Techniques, from the easiest
 

@@ -2,16 +2,18 @@
 
 import ./advice { Advice, advise }
 import ./fault { Fault }
-import ./line { Line, Position, allows }
+import ./line { Line, Position, allows, max_size }
 import ./puzzle { LineId, Puzzle }
 import ./step { Reveal }
 import ./work
 
-// Each wrong mark is listed with the value that its cell should have.
+// A line's wrong marks, in order, each with the value that its cell should have.
+pub type Corrections = List<Reveal> where it.size <= max_size
+
 pub type Verdict =
-  | contradiction(LineId, Fault, wrong: List<Reveal>)
+  | contradiction(LineId, Fault, Corrections)
   | clash
-  | wrong_marks(row: Position, in_row: List<Reveal>, in_grid: Size)
+  | wrong_marks(row: Position, in_row: Corrections, in_grid: Size)
   | dead_end
   | passed(Advice)
 
@@ -46,7 +48,7 @@ fn settle(puzzle: Puzzle) -> Puzzle? {
   work.on(puzzle.unmarked())
 }
 
-fn wrong_marks(line: Line, settled: Line) -> List<Reveal> {
+fn wrong_marks(line: Line, settled: Line) -> Corrections {
   var wrong = List<Reveal>()
   for at, mark in line.marks {
     if settled.marks[at].value() is some(value) and not allows(mark, value) {

@@ -1,6 +1,7 @@
 // Works out the datagram that answers a request.
 
 import ./advice { Advice, advise }
+import ./check { Corrections, Verdict, check }
 import ./fault { Fault }
 import ./puzzle { LineId }
 import ./request { Detail, Refusal, Request }
@@ -16,6 +17,9 @@ table Status    | code: u8 {
   solved        | 2
   stuck         | 3
   refused       | 4
+  wrong_marks   | 5
+  dead_end      | 6
+  clash         | 7
 }
 
 fn header(id: u32, status: Status) -> List<u8> {
@@ -35,14 +39,12 @@ pub fn to(datagram: [u8]) -> List<u8>? uses nothing {
   claim if result is some(bytes) { bytes.size <= datagram.size }
   claim if result is some(bytes) { bytes.starts_with("OGH!".bytes + datagram[4..8] + [1]) }
   claim if result is some(bytes) and request.decode(datagram) returns asked {
-    tells(bytes, advise(asked.puzzle), asked.detail)
+    answers(bytes, asked)
   }
 
   // Whatever puzzle a device packs, the reply is about that one.
   claim every sent: Request {
-    if result is some(bytes) and request.spells(datagram, sent) {
-      tells(bytes, advise(sent.puzzle), sent.detail)
-    }
+    if result is some(bytes) and request.spells(datagram, sent) { answers(bytes, sent) }
   }
 
   claim if result is some(bytes) and request.decode(datagram) fails refusal {
@@ -50,11 +52,15 @@ pub fn to(datagram: [u8]) -> List<u8>? uses nothing {
   }
 
   // Whatever else a request for a nudge holds, its reply has no room for more than a line's name.
-  claim if result is some(bytes) and datagram.get(9) == 0 { bytes.size <= 12 }
+  claim if result is some(bytes) and datagram.get(9) is some(0 | 128) { bytes.size <= 12 }
 
   id = try request.id_of(datagram)
   asked = request.decode(datagram) catch refusal { return header(id, :refused) + [refusal.code] }
-  encode(id, advise(asked.puzzle), asked.detail)
+  if asked.is_checked {
+    encode_verdict(id, check(asked.puzzle), asked.detail)
+  } else {
+    encode(id, advise(asked.puzzle), asked.detail)
+  }
 }
 
 fn encode(id: u32, advice: Advice, detail: Detail) -> List<u8> {
@@ -66,13 +72,39 @@ fn encode(id: u32, advice: Advice, detail: Detail) -> List<u8> {
       text = wording.of_reason(step.reason, line.axis)
       header(id, :hint) + about_line(line, detail, step.technique.code, step.reveals, text)
     }
-    :contradiction(line, fault) => {
-      text = wording.of_fault(fault, line.axis)
-      header(id, :contradiction) + about_line(line, detail, fault.code(), [], text)
-    }
+    :contradiction(line, fault) => contradiction(id, line, fault, [], detail)
     :solved => header(id, :solved)
     :stuck => header(id, :stuck)
   }
+}
+
+fn encode_verdict(id: u32, verdict: Verdict, detail: Detail) -> List<u8> {
+  claim result.size <= request.min_size
+  claim tells_verdict(result, verdict, detail)
+
+  match verdict {
+    :contradiction(line, fault, wrong) => contradiction(id, line, fault, wrong, detail)
+    :clash => header(id, :clash)
+    :wrong_marks(_, _, _) if detail is :nudge => header(id, :wrong_marks)
+    :wrong_marks(index, wrong, in_grid) => {
+      row = LineId { axis: :row, index }
+      text = wording.of_wrong_marks(wrong.size, in_grid)
+      header(id, :wrong_marks) + about_line(row, detail, u8(wrong.size), wrong, text)
+    }
+    :dead_end => header(id, :dead_end)
+    :passed(advice) => encode(id, advice, detail)
+  }
+}
+
+fn contradiction(
+  id: u32,
+  line: LineId,
+  fault: Fault,
+  wrong: Corrections,
+  detail: Detail,
+) -> List<u8> {
+  text = wording.of_fault(fault, line.axis)
+  header(id, :contradiction) + about_line(line, detail, fault.code(), wrong, text)
 }
 
 fn about_line(line: LineId, detail: Detail, code: u8, reveals: [Reveal], text: Str) -> List<u8> {
@@ -103,6 +135,15 @@ fn cell_list(reveals: [Reveal]) -> List<u8> {
   bytes
 }
 
+spec fn answers(bytes: [u8], asked: Request) -> Bool {
+  asked.puzzle.clues_fit()
+    and if asked.is_checked {
+      tells_verdict(bytes, check(asked.puzzle), asked.detail)
+    } else {
+      tells(bytes, advise(asked.puzzle), asked.detail)
+    }
+}
+
 // What a device finds in a reply, at the offsets that the protocol gives.
 spec fn tells(bytes: [u8], advice: Advice, detail: Detail) -> Bool {
   bytes.size >= 10 and match advice {
@@ -120,6 +161,27 @@ spec fn tells(bytes: [u8], advice: Advice, detail: Detail) -> Bool {
     }
     :solved => bytes[9] == 2 and bytes.size == 10
     :stuck => bytes[9] == 3 and bytes.size == 10
+  }
+}
+
+spec fn tells_verdict(bytes: [u8], verdict: Verdict, detail: Detail) -> Bool {
+  bytes.size >= 10 and match verdict {
+    :contradiction(line, fault, wrong) => {
+      text = wording.of_fault(fault, line.axis)
+      bytes[9] == 1
+        and names_line(bytes, line)
+        and gives_detail(bytes, detail, fault_code(fault), wrong, text)
+    }
+    :clash => bytes[9] == 7 and bytes.size == 10
+    :wrong_marks(_, _, _) if detail is :nudge => bytes[9] == 5 and bytes.size == 10
+    :wrong_marks(index, wrong, in_grid) => {
+      text = wording.of_wrong_marks(wrong.size, in_grid)
+      bytes[9] == 5
+        and names_line(bytes, LineId { axis: :row, index })
+        and gives_detail(bytes, detail, u8(wrong.size), wrong, text)
+    }
+    :dead_end => bytes[9] == 6 and bytes.size == 10
+    :passed(advice) => tells(bytes, advice, detail)
   }
 }
 

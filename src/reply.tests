@@ -1,13 +1,15 @@
-import ./device { marks_of, pack, puzzle_of }
+import ./device { marks_of, pack, puzzle_of, with_clues }
 import ./line { Length }
 import ./puzzle { Puzzle }
 
 // Returns what follows the magic, the id and the version.
-fn ask(picture: Str, marks: Str, detail: u8) -> List<u8> {
-  bytes = to(pack(puzzle_of(picture, marks), detail)) else panic("there was no reply")
+fn send(puzzle: Puzzle, detail: u8) -> List<u8> {
+  bytes = to(pack(puzzle, detail)) else panic("there was no reply")
   expect bytes[..9] == concat(["OGH!abcd", [1]])
   copy bytes[9..]
 }
+
+fn ask(picture: Str, marks: Str, detail: u8) -> List<u8> { send(puzzle_of(picture, marks), detail) }
 
 test "a contradiction names its line, and gives the fault only if asked" {
   expect ask("x# #x", ".# .#", 0) == [1, 1, 1]
@@ -81,4 +83,67 @@ test "a column's cells are named by their rows, and a row's by their columns" {
   expect ask("##x xx#", "... ...", 1).contains("columns 1 to 3")
   expect ask("#x x# #x", "#. #. ..", 1).contains("The shading in rows 1 to 2")
   expect ask("#x# x#x", "##. ...", 1).contains("The shading in columns 1 to 2")
+}
+
+const tee = "### x#x x#x"
+
+const one_is_shaded =
+  "The clue asks for 1 cell, and you've shaded that many. Nothing else can be shaded."
+
+test "a check reports a wrong mark that an unchecked hint builds on" {
+  (marks, text) = ("... #.. ...", "This row has 1 wrong mark, of 1 in the grid.")
+  expect ask(tee, marks, 128) == [5]
+  expect ask(tee, marks, 129) == concat([[5, 0, 1, 1, 0], text])
+  expect ask(tee, marks, 130) == concat([[5, 0, 1, 1, 1], [0, 2], text])
+  expect ask(tee, marks, 2) == concat([[0, 0, 1, 2, 2], [1, 2], [2, 2], one_is_shaded])
+}
+
+test "a check lists the topmost row's wrong marks, and counts the grid's" {
+  puzzle = with_clues([[3], [2], [], [1]], [[1, 1], [2], [1], [1]], ".... x..# .... .#..")
+  expect send(puzzle, 130)
+    == concat([[5, 0, 1, 2, 2], [0, 1], [3, 2], "This row has 2 wrong marks, of 3 in the grid."])
+}
+
+test "a check puts a contradiction first, and lists just that line's wrong marks" {
+  (marks, text) = ("... #x. ..#", "The clue asks for 3 cells, but your crosses leave 2.")
+  expect ask(tee, marks, 128) == [1, 1, 1]
+  expect ask(tee, marks, 129) == concat([[1, 1, 1, 2, 0], text])
+  expect ask(tee, marks, 130) == concat([[1, 1, 1, 2, 1], [1, 1], text])
+}
+
+test "a check that finds nothing changes nothing" {
+  level: u8 = each(0, 1, 2)
+  expect ask(tee, "... ... ...", 128 + level) == ask(tee, "... ... ...", level)
+  expect ask(tee, "### .#. .#.", 128 + level) == [2]
+}
+
+expect ask(tee, "... ... ...", each(3, 127, 131, 255)) == [4, 3]
+
+test "of two pictures, neither is blamed" {
+  expect ask("#x x#", "#. ..", 130) == concat([[0, 0, 0, 2, 1], [1, 2], one_is_shaded])
+  expect ask("#x x#", ".# ..", 130) == concat([[0, 0, 0, 2, 1], [0, 2], one_is_shaded])
+  expect ask("#x x#", ".. ..", 130) == [3]
+}
+
+test "a slip on a cell that isn't settled can be a dead end" {
+  rows: List<List<Length>> = [[1], [1, 1], [1, 1], [2]]
+  columns: List<List<Length>> = [[1, 1], [2], [1], [2]]
+  expect send(with_clues(rows, columns, "#... .... .... ...."), each(128, 129, 130)) == [6]
+  expect send(with_clues(rows, columns, "..#. .... .... ...."), 130)
+    == concat([[0, 0, 0, 2, 3], [0, 2], [1, 2], [3, 2], one_is_shaded])
+}
+
+test "clues that clash are reported after a contradiction, and settle nothing" {
+  expect send(with_clues([[2], []], [[2], []], ".. .."), each(128, 129, 130)) == [7]
+  expect send(with_clues([[2], []], [[2], []], ".. #."), 130)
+    == concat([[1, 0, 1, 1, 0], "You've shaded 1 cell, but the clue asks for 0."])
+}
+
+test "clues clash if their totals differ, though no line shows it" {
+  puzzle = with_clues([[1], [1], [1]], [[1], [1]], ".. .. ..")
+  expect send(puzzle, 128) == [7] and send(puzzle, 0) == [3]
+
+  // But for the totals, the bottom row would be settled.
+  expect send(with_clues([[1], [1], [1], []], [[1], [1]], ".. .. .. #."), 130)
+    == concat([[1, 0, 3, 1, 0], "You've shaded 1 cell, but the clue asks for 0."])
 }

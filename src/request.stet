@@ -35,7 +35,10 @@ pub table Detail | code: u8 {
   cells          | 2
 }
 
-pub data Request { detail: Detail, puzzle: Puzzle }
+// Added to a detail's code, this asks for the marks to be checked first.
+const check_flag = 128
+
+pub data Request { detail: Detail, is_checked: Bool, puzzle: Puzzle }
 
 // A claim about every Request only covers the grids that one can hold. That has to be all that the
 // protocol allows.
@@ -65,8 +68,8 @@ pub fn decode(datagram: [u8]) -> Request fails Refusal {
   if datagram.size < min_size { fail :not_padded }
 
   code = next_byte(edit input)
-  detail = Detail.all.first_where(each => each.code == code) else fail :unknown_detail
-  Request { detail, puzzle: read_puzzle(edit input) }
+  detail = Detail.all.first_where(each => each.code == code % check_flag) else fail :unknown_detail
+  Request { detail, is_checked: code >= check_flag, puzzle: read_puzzle(edit input) }
 }
 
 fn read_puzzle(edit input: Cursor) -> Puzzle fails Refusal {
@@ -206,8 +209,16 @@ fn next_bytes(edit input: Cursor, count: Int) -> [u8] fails Refusal {
 pub spec fn spells(datagram: [u8], asked: Request) -> Bool {
   datagram.size >= 512
     and datagram[8] == 1
-    and [Detail.nudge, Detail.explanation, Detail.cells].get(datagram[9]) == asked.detail
+    and datagram[9] == detail_code(asked.detail) + (if asked.is_checked { 128 } else { 0 })
     and spells_puzzle(datagram[10..], asked.puzzle)
+}
+
+spec fn detail_code(detail: Detail) -> Int {
+  match detail {
+    :nudge => 0
+    :explanation => 1
+    :cells => 2
+  }
 }
 
 spec fn spells_puzzle(bytes: [u8], puzzle: Puzzle) -> Bool {

@@ -72,6 +72,14 @@ pub fn of_fault(fault: Fault, axis: Axis) -> Text {
   }
 }
 
+pub fn of_wrong_marks(in_row: Count, in_grid: Size) -> Text {
+  claim result.size <= max_text_size
+  claim result.is_ascii()
+
+  noun = if in_row == 1 { "mark" } else { "marks" }
+  "This row has {in_row} wrong {noun}, of {in_grid} in the grid."
+}
+
 // A cell in a row is known by its column, and the other way around.
 table cell_noun(axis: Axis) -> Str {
   :row    => "column"

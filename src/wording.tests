@@ -65,3 +65,4 @@ test "any reason reads the same for a column as for a row, but turned" (reason: 
 expect name(Run { index: 3, length: 1 }) == "the 4th run (1)"
 expect name(Run { index: 11, length: 1 }) == "the 12th run (1)"
 expect name(Run { index: 22, length: 1 }) == "the 23rd run (1)"
+expect of_wrong_marks(100, 10_000) == "This row has 100 wrong marks, of 10000 in the grid."
