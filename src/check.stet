@@ -36,7 +36,8 @@ pub fn check(puzzle: Puzzle) -> Verdict {
     return :wrong_marks(row, rows[row], rows.sum(wrong => wrong.size))
   }
 
-  if work.on(puzzle) is none { :dead_end } else { :passed(advice) }
+  // Working on the player's grid would mark the settled cells again, so it starts with them.
+  if work.on(puzzle.filled_in_from(settled)) is none { :dead_end } else { :passed(advice) }
 }
 
 // Returns the grid with just its settled cells marked, or none if the clues clash.

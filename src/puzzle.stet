@@ -72,3 +72,16 @@ pub fn Puzzle.put(edit self, id: LineId, at: Position, mark: Mark) {
 pub fn Puzzle.unmarked(self) -> Puzzle {
   Puzzle { ..self, marks: @marks.map(row => List.filled(row.size, Mark.unknown)) }
 }
+
+// Returns the grid with the other's marks wherever it has none of its own.
+pub fn Puzzle.filled_in_from(self, other: Puzzle) -> Puzzle {
+  require other.row_clues.size == @row_clues.size, other.column_clues.size == @column_clues.size
+
+  marks = List.filled_by(@row_clues.size, row => {
+    List.filled_by(@column_clues.size, column => {
+      if @marks[row][column] is :unknown { other.marks[row][column] } else { @marks[row][column] }
+    })
+  })
+
+  Puzzle { ..self, marks }
+}

@@ -10,3 +10,9 @@ test "a grid is read as its rows and then its columns" {
     line_of([1], ".x"),
   ]
 }
+
+test "a grid that's filled in from another keeps its own marks" {
+  picture = "#x# ##x"
+  expect puzzle_of(picture, "x.. .#.").filled_in_from(puzzle_of(picture, "#x. #x."))
+    == puzzle_of(picture, "xx. ##.")
+}
