@@ -2,6 +2,7 @@
 // program's path is in PROGRAM, and a free port is in PORT.
 import exec
 import net
+import random
 import settings
 import tasks
 
@@ -13,11 +14,26 @@ fn request(id: Int, detail: u8, size: u8, puzzle: [u8]) -> List<u8> {
 
 const one_cell: List<u8> = [1, 1, 1, 1, 0]
 
-// An unmarked grid of 100 by 100, in which every line has the same clue.
-fn largest_puzzle(clue: [u8]) -> List<u8> {
+// A grid of 100 by 100, in which every line has the same clue and every cell the same mark.
+fn largest_puzzle(clue: [u8], four_marks: u8 = 0) -> List<u8> {
   var bytes = List<u8>()
   for _ in 0..200 { bytes.extend(concat([[u8(clue.size)], clue])) }
-  bytes.grow_by(100 * 25, 0)
+  bytes.grow_by(100 * 25, four_marks)
+  bytes
+}
+
+// The unmarked puzzle of a random picture.
+fn random_puzzle(edit rng: random.Rng, size: u8, density: F64) -> List<u8> {
+  rows = List.filled_by(size, _ => List.filled_by(size, _ => rng.chance(density)))
+  columns = List.filled_by(size, at => rows.map(row => row[at]))
+  var bytes = List<u8>()
+  for line in rows + columns {
+    runs =
+      line.split_where(is_shaded => not is_shaded).map(run => u8(run.size)).filter(run => run > 0)
+    bytes.extend(concat([[u8(runs.size)], runs]))
+  }
+
+  bytes.grow_by(Int(size) * Int(size).ceil_div(4), 0)
   bytes
 }
 
@@ -54,6 +70,29 @@ fn check_largest_requests(port: net.Port) {
   check_reply(send(port, request(3, 2, 255, List.filled(60_000, u8(0)))), 3, [4, 4])
 }
 
+fn check_a_row_of_wrong_marks(port: net.Port) {
+  var whole_row: List<u8> = [1, 0, 0, 2, 100]
+  for column in 0..100 { whole_row.extend([u8(column), 1]) }
+  check_reply(send(port, request(5, 130, 100, largest_puzzle([100], 0b10_10_10_10))), 5, whole_row)
+}
+
+// Checks cost the most at the density where pictures can only just be solved a line at a time.
+fn check_time_of_checks(port: net.Port, size: u8, density: F64, limit: Duration) {
+  var rng = random.new(1)
+  for id in 0..20 {
+    datagram = request(id, 130, size, random_puzzle(edit rng, size, density))
+
+    // The machine may be busy with other work, so the quickest of a few counts.
+    times = List.filled_by(3, _ => {
+      start = Clock.monotonic()
+      check_reply(send(port, datagram), id, [0])
+      Clock.monotonic() - start
+    })
+
+    if times.all(time => time >= limit) { panic("checking {size} by {size} took {times[0]}") }
+  }
+}
+
 fn check_many_devices(port: net.Port) {
   devices = List.filled_by(100, id => send(port, request(id, 0, 1, one_cell)))
   for id, device in devices { check_reply(device, id, [0, 0, 0]) }
@@ -75,6 +114,9 @@ fn main() {
 
   check_empty_datagram(port)
   check_largest_requests(port)
+  check_a_row_of_wrong_marks(port)
+  check_time_of_checks(port, 30, 0.55, 50ms)
+  check_time_of_checks(port, 100, 0.64, 2s)
   check_many_devices(port)
   if exec.stop(server, :term, 10s) is not :exited(0) { panic("the server didn't stop cleanly") }
 }
