@@ -19,6 +19,8 @@ pub type Verdict =
 
 pub fn check(puzzle: Puzzle) -> Verdict {
   proved require puzzle.clues_fit()
+  claim never panics
+  claim terminates
 
   advice = advise(puzzle)
   if advice is :contradiction(id, fault) {
@@ -42,6 +44,8 @@ pub fn check(puzzle: Puzzle) -> Verdict {
 
 // Returns the grid with just its settled cells marked, or none if the clues clash.
 fn settle(puzzle: Puzzle) -> Puzzle? {
+  proved require puzzle.clues_fit()
+
   if puzzle.row_clues.sum(clue => clue.sum()) != puzzle.column_clues.sum(clue => clue.sum()) {
     return none
   }

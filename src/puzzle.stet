@@ -30,6 +30,21 @@ pub spec fn Puzzle.clues_fit(self) -> Bool {
     and @column_clues.all(clue => fits(clue, @row_clues.size))
 }
 
+// Whether this grid has the same clues as `start` and all of its marks, and perhaps more.
+pub spec fn Puzzle.extends(self, start: Puzzle) -> Bool {
+  @row_clues == start.row_clues
+    and @column_clues == start.column_clues
+    and every row in 0..@row_clues.size {
+      every column in 0..@column_clues.size {
+        start.marks[row][column] is :unknown or @marks[row][column] == start.marks[row][column]
+      }
+    }
+}
+
+pub spec fn Puzzle.unmarked_count(self) -> Int {
+  @marks.sum(row => row.count(mark => mark is :unknown))
+}
+
 pub fn Puzzle.has(self, id: LineId) -> Bool {
   id.index < if id.axis is :row { @row_clues.size } else { @column_clues.size }
 }
@@ -62,6 +77,22 @@ pub fn Puzzle.line(self, id: LineId) -> Line {
 
 pub fn Puzzle.put(edit self, id: LineId, at: Position, mark: Mark) {
   require @has(id), @has(id.crossing(at))
+  claim never panics
+  claim @row_clues == old @row_clues and @column_clues == old @column_clues
+  claim @line(id).marks == (old self).line(id).marks.with_item_at(at, mark)
+  claim every other: LineId {
+    if @has(other) and other != id and other != id.crossing(at) {
+      @line(other) == (old self).line(other)
+    }
+  }
+
+  claim if (old self).line(id).marks[at] is :unknown and mark is not :unknown {
+    @extends(old self) and @unmarked_count() == (old self).unmarked_count() - 1
+  }
+
+  claim every end: Puzzle {
+    if end.extends(old self) and end.line(id).marks[at] == mark { end.extends(self) }
+  }
 
   match id.axis {
     :row => @marks[id.index][at] = mark
