@@ -1,11 +1,13 @@
 // Looks for mistakes before a hint is given, so that hints don't build on them.
 
+part proofs/check
+
 import ./advice { Advice, advise }
 import ./fault { Fault }
-import ./line { Line, Position, allows, max_size }
+import ./line { Length, Line, Mark, Position, Value, allows, as_drawn, fits, max_size, runs_add_up }
 import ./puzzle { LineId, Puzzle }
 import ./step { Reveal }
-import ./work
+import ./work { is_end_for }
 
 // A line's wrong marks, in order, each with the value that its cell should have.
 pub type Corrections = List<Reveal> where it.size <= max_size
@@ -17,21 +19,79 @@ pub type Verdict =
   | dead_end
   | passed(Advice)
 
+spec fn totals_agree(puzzle: Puzzle) -> Bool {
+  puzzle.row_clues.sum(clue => clue.sum()) == puzzle.column_clues.sum(clue => clue.sum())
+}
+
+spec fn can_go_on(puzzle: Puzzle) -> Bool {
+  totals_agree(puzzle) and any end: Puzzle { is_end_for(end, puzzle) }
+}
+
+spec fn is_fair(verdict: Verdict, puzzle: Puzzle, picture: Puzzle) -> Bool {
+  match verdict {
+    :contradiction(id, _, wrong) => are_wrong(wrong, id, puzzle, picture)
+    :clash => false
+    :wrong_marks(index, wrong, _) =>
+      not wrong.is_empty() and are_wrong(wrong, LineId { axis: :row, index }, puzzle, picture)
+    :dead_end | :passed(_) => true
+  }
+}
+
+spec fn are_wrong(wrong: [Reveal], id: LineId, puzzle: Puzzle, picture: Puzzle) -> Bool {
+  puzzle.has(id)
+    and picture.has(id)
+    and every cell in wrong { corrects(cell, puzzle.line(id), picture.line(id)) }
+}
+
+// The cell has this value in `right`, and the player has marked it the other way.
+spec fn corrects(cell: Reveal, line: Line, right: Line) -> Bool {
+  (line.marks.get(cell.at), right.marks.get(cell.at), cell.value) is (
+    some(:crossed),
+    some(:shaded),
+    :shaded,
+  ) | (some(:shaded), some(:crossed), :blank)
+}
+
 pub fn check(puzzle: Puzzle) -> Verdict {
   proved require puzzle.clues_fit()
   claim never panics
   claim terminates
 
+  // A contradiction comes first, and a check that passes changes nothing.
+  claim match (advise(puzzle), result) {
+    (:contradiction(id, fault), :contradiction(named, given, _)) => named == id and given == fault
+    (:contradiction(_, _), _) | (_, :contradiction(_, _, _)) => false
+    (advice, :passed(given)) => given == advice
+    else => true
+  }
+
+  claim (result is :passed(_)) == can_go_on(puzzle)
+
+  // It never blames the clues or a mark that some picture bears out.
+  claim every picture: Puzzle {
+    if puzzle.unmarked().has_picture(picture) { is_fair(result, puzzle, picture) }
+  }
+
+  claim every picture: Puzzle {
+    if puzzle.has_picture(picture) { result is :passed(_) }
+  }
+
+  // If the clues give the whole picture a line at a time, only marks that it has can pass.
+  claim if result is :passed(_) and work.on(puzzle.unmarked()) is some(answer) {
+    if answer.marks.all(row => not row.has(:unknown)) { answer.extends(puzzle) }
+  }
+
+  proof pictures_are_ends(puzzle)
   advice = advise(puzzle)
   if advice is :contradiction(id, fault) {
+    proof work.ends_have_what_follows(puzzle, id)
     settled = settle(puzzle) else return :contradiction(id, fault, [])
-    return :contradiction(id, fault, wrong_marks(puzzle.line(id), settled.line(id)))
+    return :contradiction(id, fault, wrong_marks(puzzle, id, settled))
   }
 
   settled = settle(puzzle) else return :clash
   rows = List.filled_by(puzzle.marks.size, index => {
-    id = LineId { axis: :row, index }
-    wrong_marks(puzzle.line(id), settled.line(id))
+    wrong_marks(puzzle, LineId { axis: :row, index }, settled)
   })
 
   if rows.find_where(wrong => not wrong.is_empty()) is some(row) {
@@ -39,24 +99,72 @@ pub fn check(puzzle: Puzzle) -> Verdict {
   }
 
   // Working on the player's grid would mark the settled cells again, so it starts with them.
-  if work.on(puzzle.filled_in_from(settled)) is none { :dead_end } else { :passed(advice) }
+  start = puzzle.filled_in_from(settled)
+  prove every end: Puzzle {
+    if is_end_for(end, puzzle) { is_end_for(end, start) }
+  }
+
+  worked = work.on(start)
+  prove if worked is some(end) { is_end_for(end, puzzle) and end.extends(settled) }
+  if worked is none { :dead_end } else { :passed(advice) }
 }
 
 // Returns the grid with just its settled cells marked, or none if the clues clash.
 fn settle(puzzle: Puzzle) -> Puzzle? {
   proved require puzzle.clues_fit()
-
-  if puzzle.row_clues.sum(clue => clue.sum()) != puzzle.column_clues.sum(clue => clue.sum()) {
-    return none
+  claim never panics
+  claim terminates
+  claim if result is not none {
+    totals_agree(puzzle) and result == work.on(puzzle.unmarked())
   }
 
+  claim every end: Puzzle {
+    if totals_agree(puzzle) and is_end_for(end, puzzle) {
+      result is some(settled) and end.extends(settled)
+    }
+  } by {
+    prove is_end_for(end, puzzle.unmarked())
+  }
+
+  claim every picture: Puzzle {
+    if puzzle.unmarked().has_picture(picture) {
+      result is some(settled) and picture.extends(settled)
+    }
+  }
+
+  proof pictures_are_ends(puzzle.unmarked())
+  if total(puzzle.row_clues) != total(puzzle.column_clues) { return none }
   work.on(puzzle.unmarked())
 }
 
-fn wrong_marks(line: Line, settled: Line) -> Corrections {
+fn total(clues: [List<Length>]) -> Int {
+  proved require clues.size <= max_size, every clue in clues { fits(clue, max_size) }
+  claim never panics
+  claim result == clues.sum(clue => clue.sum())
+
+  clues.sum(clue => clue.sum())
+}
+
+fn wrong_marks(puzzle: Puzzle, id: LineId, settled: Puzzle) -> Corrections {
+  proved require puzzle.has(id)
+  proved require settled.row_clues == puzzle.row_clues, settled.column_clues == puzzle.column_clues
+  claim never panics
+  claim every cell: Reveal {
+    result.has(cell) == corrects(cell, puzzle.line(id), settled.line(id))
+  }
+
+  claim every end: Puzzle {
+    if end.extends(settled) { are_wrong(result, id, puzzle, end) }
+  }
+
+  claim every end: Puzzle {
+    if end.extends(settled) and end.extends(puzzle) { result.is_empty() }
+  }
+
+  (line, right) = (puzzle.line(id), settled.line(id))
   var wrong = List<Reveal>()
   for at, mark in line.marks {
-    if settled.marks[at].value() is some(value) and not allows(mark, value) {
+    if right.marks[at].value() is some(value) and not allows(mark, value) {
       wrong.push(Reveal { at, value })
     }
   }

@@ -41,6 +41,15 @@ pub spec fn Puzzle.extends(self, start: Puzzle) -> Bool {
     }
 }
 
+// Whether `picture` is this grid with every cell marked, so that each line matches its clue.
+pub spec fn Puzzle.has_picture(self, picture: Puzzle) -> Bool {
+  picture.extends(self) and every id: LineId {
+    if picture.has(id) {
+      not picture.line(id).marks.has(:unknown) and picture.line(id).is_solved()
+    }
+  }
+}
+
 pub spec fn Puzzle.unmarked_count(self) -> Int {
   @marks.sum(row => row.count(mark => mark is :unknown))
 }
@@ -101,12 +110,23 @@ pub fn Puzzle.put(edit self, id: LineId, at: Position, mark: Mark) {
 }
 
 pub fn Puzzle.unmarked(self) -> Puzzle {
+  claim never panics
+  claim result.row_clues == @row_clues and result.column_clues == @column_clues
+  claim every row in result.marks {
+    every mark in row { mark is :unknown }
+  }
+
   Puzzle { ..self, marks: @marks.map(row => List.filled(row.size, Mark.unknown)) }
 }
 
 // Returns the grid with the other's marks wherever it has none of its own.
 pub fn Puzzle.filled_in_from(self, other: Puzzle) -> Puzzle {
   require other.row_clues.size == @row_clues.size, other.column_clues.size == @column_clues.size
+  claim never panics
+  claim result.extends(self)
+  claim every end: Puzzle {
+    if end.extends(self) and end.extends(other) { end.extends(result) }
+  }
 
   marks = List.filled_by(@row_clues.size, row => {
     List.filled_by(@column_clues.size, column => {

@@ -55,6 +55,7 @@ pub fn to(datagram: [u8]) -> List<u8>? uses nothing {
   claim if result is some(bytes) and datagram.get(9) is some(0 | 128) { bytes.size <= 12 }
 
   id = try request.id_of(datagram)
+  prove big_endian_bytes(id, 4) == datagram[4..8]
   asked = request.decode(datagram) catch refusal { return header(id, :refused) + [refusal.code] }
   if asked.is_checked {
     encode_verdict(id, check(asked.puzzle), asked.detail)
@@ -64,7 +65,7 @@ pub fn to(datagram: [u8]) -> List<u8>? uses nothing {
 }
 
 fn encode(id: u32, advice: Advice, detail: Detail) -> List<u8> {
-  claim result.size <= request.min_size
+  claim result.size <= request.min_size and has_header(result, id)
   claim tells(result, advice, detail)
 
   match advice {
@@ -79,7 +80,7 @@ fn encode(id: u32, advice: Advice, detail: Detail) -> List<u8> {
 }
 
 fn encode_verdict(id: u32, verdict: Verdict, detail: Detail) -> List<u8> {
-  claim result.size <= request.min_size
+  claim result.size <= request.min_size and has_header(result, id)
   claim tells_verdict(result, verdict, detail)
 
   match verdict {
@@ -133,6 +134,10 @@ fn cell_list(reveals: [Reveal]) -> List<u8> {
   }
 
   bytes
+}
+
+spec fn has_header(bytes: [u8], id: u32) -> Bool {
+  bytes.starts_with("OGH!".bytes + big_endian_bytes(id, 4) + [1])
 }
 
 spec fn answers(bytes: [u8], asked: Request) -> Bool {
