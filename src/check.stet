@@ -6,7 +6,7 @@ import ./advice { Advice, advise }
 import ./fault { Fault }
 import ./line { Length, Line, Mark, Position, Value, allows, as_drawn, fits, max_size, runs_add_up }
 import ./puzzle { LineId, Puzzle }
-import ./step { Reveal }
+import ./step { Reveal, Step }
 import ./work { is_end_for }
 
 // A line's wrong marks, in order, each with the value that its cell should have.
@@ -107,6 +107,32 @@ pub fn check(puzzle: Puzzle) -> Verdict {
   worked = work.on(start)
   prove if worked is some(end) { is_end_for(end, puzzle) and end.extends(settled) }
   if worked is none { :dead_end } else { :passed(advice) }
+}
+
+// Whether `next` is the puzzle with some or all of the hint's cells marked, and nothing else.
+spec fn takes_hint(next: Puzzle, puzzle: Puzzle, id: LineId, step: Step) -> Bool {
+  next.extends(puzzle) and every row, marks in next.marks {
+    every column, mark in marks {
+      (index, at) = if id.axis is :row { (row, column) } else { (column, row) }
+      mark == puzzle.marks[row][column]
+        or (index == id.index and any cell in step.reveals {
+          cell.at == at and mark == if cell.value is :shaded { Mark.shaded } else { Mark.crossed }
+        })
+    }
+  }
+}
+
+// A grid that passes still does after a hint, and so after any number of them, checked or not.
+pub proof fn hints_lead_to_no_mistake(puzzle: Puzzle, next: Puzzle, id: LineId, step: Step) {
+  require puzzle.clues_fit(), check(puzzle) is :passed(_)
+  require advise(puzzle) == :hint(id, step), takes_hint(next, puzzle, id, step)
+  claim check(next) is :passed(_) and advise(next) is not :contradiction(_, _)
+
+  prove every end: Puzzle {
+    if is_end_for(end, puzzle) { is_end_for(end, next) }
+  } by {
+    work.ends_have_what_follows(puzzle, id)
+  }
 }
 
 // Returns the grid with just its settled cells marked, or none if the clues clash.
