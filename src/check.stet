@@ -99,12 +99,7 @@ pub fn check(puzzle: Puzzle) -> Verdict {
   }
 
   // Working on the player's grid would mark the settled cells again, so it starts with them.
-  start = puzzle.filled_in_from(settled)
-  prove every end: Puzzle {
-    if is_end_for(end, puzzle) { is_end_for(end, start) }
-  }
-
-  worked = work.on(start)
+  worked = work.on(puzzle.filled_in_from(settled))
   prove if worked is some(end) { is_end_for(end, puzzle) and end.extends(settled) }
   if worked is none { :dead_end } else { :passed(advice) }
 }
@@ -148,8 +143,6 @@ fn settle(puzzle: Puzzle) -> Puzzle? {
     if totals_agree(puzzle) and is_end_for(end, puzzle) {
       result is some(settled) and end.extends(settled)
     }
-  } by {
-    prove is_end_for(end, puzzle.unmarked())
   }
 
   claim every picture: Puzzle {

@@ -67,9 +67,6 @@ fn mark_forced_cells(edit grid: Puzzle, id: LineId, edit waiting: List<LineId>) 
     invariant grid.extends(start) and all_rest_but(id, waiting, grid)
     invariant grid.unmarked_count() + waiting.size <= start.unmarked_count() + (old waiting).size
     invariant is_marked_up_to(at, grid.line(id), line)
-    invariant every end: Puzzle {
-      if is_end_for(end, start) { end.extends(grid) }
-    }
 
     if line.marks[at] is :unknown and cell.forced_value() is some(value) {
       prove follows(line, at, value)

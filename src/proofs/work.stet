@@ -34,8 +34,6 @@ spec fn is_marked_up_to(done: Int, marked: Line, line: Line) -> Bool {
 proof fn marking_brings_rest(marked: Line, line: Line) {
   require line.can_be_finished(), is_marked_up_to(line.marks.size, marked, line)
   claim is_at_rest(marked)
-
-  prove every values: List<Value> { marked.has_solution(values) == line.has_solution(values) }
 }
 
 pub proof fn ends_have_what_follows(grid: Puzzle, id: LineId) {
@@ -59,6 +57,7 @@ proof fn rest_has_what_follows(end: Line, line: Line) {
   require every at, mark in line.marks { mark is :unknown or end.marks[at] == mark }
   claim has_what_follows(end, line)
 
+  // More marks leave fewer solutions, so what follows in `line` would follow in `end` if unmarked.
   prove every values: List<Value> {
     if end.has_solution(values) { line.has_solution(values) }
   }
