@@ -23,6 +23,7 @@ spec fn totals_agree(puzzle: Puzzle) -> Bool {
   puzzle.row_clues.sum(clue => clue.sum()) == puzzle.column_clues.sum(clue => clue.sum())
 }
 
+// The totals agree, and working on the player's grid reaches no line that can't be finished.
 spec fn can_go_on(puzzle: Puzzle) -> Bool {
   totals_agree(puzzle) and any end: Puzzle { is_end_for(end, puzzle) }
 }
@@ -45,11 +46,10 @@ spec fn are_wrong(wrong: [Reveal], id: LineId, puzzle: Puzzle, picture: Puzzle) 
 
 // The cell has this value in `right`, and the player has marked it the other way.
 spec fn corrects(cell: Reveal, line: Line, right: Line) -> Bool {
-  (line.marks.get(cell.at), right.marks.get(cell.at), cell.value) is (
-    some(:crossed),
-    some(:shaded),
-    :shaded,
-  ) | (some(:shaded), some(:crossed), :blank)
+  match cell.value {
+    :shaded => right.marks.get(cell.at) == Mark.shaded and line.marks.get(cell.at) == Mark.crossed
+    :blank => right.marks.get(cell.at) == Mark.crossed and line.marks.get(cell.at) == Mark.shaded
+  }
 }
 
 pub fn check(puzzle: Puzzle) -> Verdict {
