@@ -1,7 +1,9 @@
 # Notes
 
 ## Open questions
-None.
+- **May an unchecked request wait behind someone else's check?** It does, since the server answers
+  one request at a time. Its own work is as quick as ever, but a check of the largest grid can hold
+  it up for a quarter of a second. The alternative is to run checks on other cores.
 
 ## Rules that must always hold
 1. A cell that's revealed to me follows from the clues and the marks that I sent.
