@@ -26,7 +26,7 @@ spec fn has_no_contradiction(puzzle: Puzzle) -> Bool {
   }
 }
 
-spec fn is_solved(puzzle: Puzzle) -> Bool {
+pub spec fn is_solved(puzzle: Puzzle) -> Bool {
   every id: LineId {
     if puzzle.has(id) { puzzle.line(id).is_solved() }
   }

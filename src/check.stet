@@ -2,7 +2,7 @@
 
 part proofs/check
 
-import ./advice { Advice, advise }
+import ./advice { Advice, advise, is_solved }
 import ./fault { Fault }
 import ./line { Length, Line, Mark, Position, Value, allows, as_drawn, fits, max_size, runs_add_up }
 import ./puzzle { LineId, Puzzle }
@@ -66,6 +66,7 @@ pub fn check(puzzle: Puzzle) -> Verdict {
   }
 
   claim (result is :passed(_)) == can_go_on(puzzle)
+  claim if advise(puzzle) is :solved { result is :passed(_) } by { solved_can_go_on(puzzle) }
 
   // It never blames the clues or a mark that some picture bears out.
   claim every picture: Puzzle {

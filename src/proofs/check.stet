@@ -10,6 +10,24 @@ proof fn pictures_are_ends(puzzle: Puzzle) {
   }
 }
 
+// A solved grid becomes a picture once its blanks are crossed.
+proof fn solved_can_go_on(puzzle: Puzzle) {
+  require is_solved(puzzle)
+  claim can_go_on(puzzle)
+
+  marks =
+    puzzle.marks.map(row => row.map(mark => if mark is :shaded { mark } else { Mark.crossed }))
+  picture = Puzzle { ..puzzle, marks }
+  prove every id: LineId {
+    if puzzle.has(id) {
+      as_drawn(picture.line(id).marks) == as_drawn(puzzle.line(id).marks)
+    }
+  }
+
+  prove puzzle.has_picture(picture)
+  pictures_are_ends(puzzle)
+}
+
 spec fn shaded_in(marks: [Mark]) -> Int { marks.count(mark => mark is :shaded) }
 
 proof fn solved_line_adds_up(line: Line) {
