@@ -1,9 +1,11 @@
 # Notes
 
 ## Open questions
-- **May an unchecked request wait behind someone else's check?** It does, since the server answers
-  one request at a time. Its own work is as quick as ever, but a check of the largest grid can hold
-  it up for a quarter of a second. The alternative is to run checks on other cores.
+- **What should detail 131 do when its list is too long for the request?** The ticket asks for every
+  wrong mark, but those can take 30,000 bytes, and rule 7 allows no reply to be longer than its
+  request. Rule 7 wins: the list stops at the last mark that fits, and a device that pads its request
+  gets them all. The reply has no field to say that it was cut short. The alternatives are to add
+  one, or to refuse such a request.
 
 ## Rules that must always hold
 1. A cell that's revealed to me follows from the clues and the marks that I sent.
@@ -23,6 +25,9 @@
 9. If my puzzle can be solved a line at a time, a checked request never gives me a hint while any of
    my marks is wrong.
 10. In any puzzle, once I get a checked hint, following hints never leads me into a contradiction.
+11. Each mark that detail 131 lists really is wrong, is listed once, and comes with the value that
+    its cell should have.
+12. Detail 131 changes no reply to details 0 to 2 or 128 to 130.
 
 ## Other rules
 - Of equally easy hints, or of several contradictions, rows come before columns, and then the top or
@@ -40,8 +45,11 @@
   row with a wrong mark, and a *dead end*, where working on the player's grid reaches a line that
   can't be finished. If it finds none, the reply is the same as without a check.
 - A checked nudge says that some mark is wrong, but not in which row.
-- Only a check at the fullest level lists wrong marks, and only those of the line that it names. No
-  other contradiction reveals a cell, since one line can't always tell which mark is wrong.
+- Only details 130 and 131 list wrong marks, and 130 only those of the line that it names. No other
+  contradiction reveals a cell, since one line can't always tell which mark is wrong.
+- Detail 131 gets the reply of 130, except that a contradiction or wrong marks come with the whole
+  grid's wrong marks, from the top row down and from left to right. If they'd make the reply longer
+  than the request, it lists the first ones, as many as fit. It has no unchecked form.
 - A check takes under 50 ms for a 30 by 30 grid, and under two seconds for any.
 - A clue that's too long for its line is the publisher's mistake and not the player's, so the request
   is refused. So is a grid that's wider or taller than 100.
