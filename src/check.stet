@@ -12,10 +12,13 @@ import ./work { is_end_for }
 // A line's wrong marks, in order, each with the value that its cell should have.
 pub type Corrections = List<Reveal> where it.size <= max_size
 
+// A wrong mark anywhere in the grid, with the value that its cell should have.
+pub data Mistake { row: Position, column: Position, value: Value }
+
 pub type Verdict =
-  | contradiction(LineId, Fault, Corrections)
+  | contradiction(LineId, Fault, in_line: Corrections, in_grid: List<Mistake>)
   | clash
-  | wrong_marks(row: Position, in_row: Corrections, in_grid: Size)
+  | wrong_marks(row: Position, in_row: Corrections, in_grid: List<Mistake>)
   | dead_end
   | passed(Advice)
 
@@ -30,7 +33,7 @@ spec fn can_go_on(puzzle: Puzzle) -> Bool {
 
 spec fn is_fair(verdict: Verdict, puzzle: Puzzle, picture: Puzzle) -> Bool {
   match verdict {
-    :contradiction(id, _, wrong) => are_wrong(wrong, id, puzzle, picture)
+    :contradiction(id, _, wrong, _) => are_wrong(wrong, id, puzzle, picture)
     :clash => false
     :wrong_marks(index, wrong, _) =>
       not wrong.is_empty() and are_wrong(wrong, LineId { axis: :row, index }, puzzle, picture)
@@ -59,8 +62,9 @@ pub fn check(puzzle: Puzzle) -> Verdict {
 
   // A contradiction comes first, and a check that passes changes nothing.
   claim match (advise(puzzle), result) {
-    (:contradiction(id, fault), :contradiction(named, given, _)) => named == id and given == fault
-    (:contradiction(_, _), _) | (_, :contradiction(_, _, _)) => false
+    (:contradiction(id, fault), :contradiction(named, given, _, _)) =>
+      named == id and given == fault
+    (:contradiction(_, _), _) | (_, :contradiction(_, _, _, _)) => false
     (advice, :passed(given)) => given == advice
     else => true
   }
@@ -86,17 +90,15 @@ pub fn check(puzzle: Puzzle) -> Verdict {
   advice = advise(puzzle)
   if advice is :contradiction(id, fault) {
     proof work.ends_have_what_follows(puzzle, id)
-    settled = settle(puzzle) else return :contradiction(id, fault, [])
-    return :contradiction(id, fault, wrong_marks(puzzle, id, settled))
+    settled = settle(puzzle) else return :contradiction(id, fault, [], [])
+    return :contradiction(id, fault, wrong_marks(puzzle, id, settled), mistakes(puzzle, settled))
   }
 
   settled = settle(puzzle) else return :clash
-  rows = List.filled_by(puzzle.marks.size, index => {
-    wrong_marks(puzzle, LineId { axis: :row, index }, settled)
-  })
-
-  if rows.find_where(wrong => not wrong.is_empty()) is some(row) {
-    return :wrong_marks(row, rows[row], rows.sum(wrong => wrong.size))
+  in_grid = mistakes(puzzle, settled)
+  if in_grid.first() is some(topmost) {
+    in_row = wrong_marks(puzzle, LineId { axis: :row, index: topmost.row }, settled)
+    return :wrong_marks(topmost.row, in_row, in_grid)
   }
 
   // Working on the player's grid would mark the settled cells again, so it starts with them.
@@ -190,4 +192,19 @@ fn wrong_marks(puzzle: Puzzle, id: LineId, settled: Puzzle) -> Corrections {
   }
 
   wrong
+}
+
+// Lists the grid's wrong marks from the top row down, and from left to right.
+fn mistakes(puzzle: Puzzle, settled: Puzzle) -> List<Mistake> {
+  proved require settled.row_clues == puzzle.row_clues, settled.column_clues == puzzle.column_clues
+  claim never panics
+
+  var found = List<Mistake>()
+  for row in 0..puzzle.marks.size {
+    for cell in wrong_marks(puzzle, LineId { axis: :row, index: row }, settled) {
+      found.push(Mistake { row, column: cell.at, value: cell.value })
+    }
+  }
+
+  found
 }

@@ -6,7 +6,7 @@ import ./tutor
 
 fn kind_of(verdict: Verdict) -> Str {
   match verdict {
-    :contradiction(_, _, wrong) => if wrong.is_empty() { "contradiction" } else { "with marks" }
+    :contradiction(_, _, wrong, _) => if wrong.is_empty() { "contradiction" } else { "with marks" }
     :clash => "clash"
     :wrong_marks(_, _, _) => "wrong marks"
     :dead_end => "dead end"
@@ -55,13 +55,21 @@ test "a check never blames what some picture would allow" {
   for _ in 0..2000 {
     puzzle = model.random_puzzle(edit rng, 5)
     pictures = model.pictures(puzzle)
-    match check(puzzle) {
-      :contradiction(id, _, wrong) => expect_wrong(wrong, id, puzzle, pictures)
+    verdict = check(puzzle)
+    match verdict {
+      :contradiction(id, _, wrong, _) => expect_wrong(wrong, id, puzzle, pictures)
       :clash => expect pictures.is_empty()
       :wrong_marks(index, wrong, _) =>
         expect_wrong(wrong, LineId { axis: :row, index }, puzzle, pictures)
       :dead_end => expect not pictures.any(picture => keeps(picture, puzzle.marks))
       :passed(_) => {}
+    }
+
+    if verdict is :contradiction(_, _, _, in_grid) | :wrong_marks(_, _, in_grid) {
+      for mistake in in_grid {
+        cell = Reveal { at: mistake.column, value: mistake.value }
+        expect_wrong([cell], LineId { axis: :row, index: mistake.row }, puzzle, pictures)
+      }
     }
   }
 }
@@ -91,7 +99,7 @@ test "if hints alone solve a puzzle, a slip on any cell is caught at once" {
       for column, mark in marks {
         var puzzle = new_puzzle(picture)
         puzzle.marks[row][column] = if mark is :shaded { :crossed } else { :shaded }
-        expect check(puzzle) is :wrong_marks(_, [_], 1) | :contradiction(_, _, [_])
+        expect check(puzzle) is :wrong_marks(_, [_], [_]) | :contradiction(_, _, [_], [_])
       }
     }
   }

@@ -84,12 +84,12 @@ fn encode_verdict(id: u32, verdict: Verdict, detail: Detail) -> List<u8> {
   claim tells_verdict(result, verdict, detail)
 
   match verdict {
-    :contradiction(line, fault, wrong) => contradiction(id, line, fault, wrong, detail)
+    :contradiction(line, fault, wrong, _) => contradiction(id, line, fault, wrong, detail)
     :clash => header(id, :clash)
     :wrong_marks(_, _, _) if detail is :nudge => header(id, :wrong_marks)
     :wrong_marks(index, wrong, in_grid) => {
       row = LineId { axis: :row, index }
-      text = wording.of_wrong_marks(wrong.size, in_grid)
+      text = wording.of_wrong_marks(wrong.size, in_grid.size)
       header(id, :wrong_marks) + about_line(row, detail, u8(wrong.size), wrong, text)
     }
     :dead_end => header(id, :dead_end)
@@ -171,7 +171,7 @@ spec fn tells(bytes: [u8], advice: Advice, detail: Detail) -> Bool {
 
 spec fn tells_verdict(bytes: [u8], verdict: Verdict, detail: Detail) -> Bool {
   bytes.size >= 10 and match verdict {
-    :contradiction(line, fault, wrong) => {
+    :contradiction(line, fault, wrong, _) => {
       text = wording.of_fault(fault, line.axis)
       bytes[9] == 1
         and names_line(bytes, line)
@@ -180,7 +180,7 @@ spec fn tells_verdict(bytes: [u8], verdict: Verdict, detail: Detail) -> Bool {
     :clash => bytes[9] == 7 and bytes.size == 10
     :wrong_marks(_, _, _) if detail is :nudge => bytes[9] == 5 and bytes.size == 10
     :wrong_marks(index, wrong, in_grid) => {
-      text = wording.of_wrong_marks(wrong.size, in_grid)
+      text = wording.of_wrong_marks(wrong.size, in_grid.size)
       bytes[9] == 5
         and names_line(bytes, LineId { axis: :row, index })
         and gives_detail(bytes, detail, u8(wrong.size), wrong, text)

@@ -2,10 +2,10 @@
 // the server's types, but calls nothing of the server's, so it notices a technique that misses
 // cells.
 import ./advice { Advice }
-import ./check { Verdict }
+import ./check { Mistake, Verdict }
 import ./device { clue_of }
 import ./fault { Fault }
-import ./line { Length, Line, Mark, Position, Span, Value }
+import ./line { Length, Line, Mark, Span, Value }
 import ./open_part { Run, Side }
 import ./puzzle { LineId, Puzzle }
 import ./step { Reveal, Step }
@@ -280,19 +280,18 @@ pub fn worked_on(puzzle: Puzzle) -> Puzzle? {
   }
 }
 
-// Lists each wrong mark's row, its column and the value that it should have, or returns none if the
-// clues clash.
-fn slips_in(puzzle: Puzzle) -> List<(Position, Position, Value)>? {
+// Lists the wrong marks, or returns none if the clues clash.
+fn slips_in(puzzle: Puzzle) -> List<Mistake>? {
   if puzzle.row_clues.join([]).sum() != puzzle.column_clues.join([]).sum() { return none }
 
   unmarked = puzzle.marks.map(row => row.map(_ => Mark.unknown))
   settled = try worked_on(Puzzle { ..puzzle, marks: unmarked })
-  var slips = List<(Position, Position, Value)>()
+  var slips = List<Mistake>()
   for row, marks in puzzle.marks {
     for column, mark in marks {
       match (mark, settled.marks[row][column]) {
-        (:shaded, :crossed) => slips.push((row, column, :blank))
-        (:crossed, :shaded) => slips.push((row, column, :shaded))
+        (:shaded, :crossed) => slips.push(Mistake { row, column, value: :blank })
+        (:crossed, :shaded) => slips.push(Mistake { row, column, value: :shaded })
         else => {}
       }
     }
@@ -301,8 +300,8 @@ fn slips_in(puzzle: Puzzle) -> List<(Position, Position, Value)>? {
   slips
 }
 
-fn along(id: LineId, slips: [(Position, Position, Value)]) -> List<Reveal> {
-  slips.filter_map(((row, column, value)) => {
+fn along(id: LineId, slips: [Mistake]) -> List<Reveal> {
+  slips.filter_map((Mistake { row, column, value }) => {
     (index, at) = if id.axis is :row { (row, column) } else { (column, row) }
     if index == id.index { Reveal { at, value } } else { none }
   })
@@ -311,12 +310,13 @@ fn along(id: LineId, slips: [(Position, Position, Value)]) -> List<Reveal> {
 pub fn verdict_for(puzzle: Puzzle) -> Verdict {
   advice = advice_for(puzzle)
   if advice is :contradiction(id, found) {
-    return :contradiction(id, found, along(id, slips_in(puzzle) else []))
+    slips = slips_in(puzzle) else []
+    return :contradiction(id, found, along(id, slips), slips)
   }
 
   slips = slips_in(puzzle) else return :clash
-  if slips.first() is some((row, _, _)) {
-    return :wrong_marks(row, along(LineId { axis: :row, index: row }, slips), slips.size)
+  if slips.first() is some(Mistake { row, .. }) {
+    return :wrong_marks(row, along(LineId { axis: :row, index: row }, slips), slips)
   }
 
   if worked_on(puzzle) is none { :dead_end } else { :passed(advice) }
