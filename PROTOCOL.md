@@ -11,7 +11,7 @@ counts from 1.
 | 0 | 4 | `OGH?` |
 | 4 | 4 | Any id, which the reply repeats |
 | 8 | 1 | The version, 1 |
-| 9 | 1 | The detail: 0 for a nudge, 1 for an explanation, 2 for the cells. Add 128 for a check |
+| 9 | 1 | The detail: 0 for a nudge, 1 for an explanation, 2 for the cells. Add 128 for a check. 131 is 130 with all the mistakes |
 | 10 | 1 | The width, from 1 to 100 |
 | 11 | 1 | The height, from 1 to 100 |
 | 12 | | Each row's clue, and then each column's |
@@ -24,7 +24,8 @@ no runs.
 A mark takes two bits: 0 for no mark, 1 for shaded and 2 for a cross. The leftmost is in a byte's
 highest bits. Each row starts a new byte, and its spare bits are zeros.
 
-No reply is longer than 512 bytes, so the padding keeps the server from amplifying forged traffic.
+No reply is longer than its request, which keeps the server from amplifying forged traffic. Only a
+reply to detail 131 can be longer than 512 bytes.
 A datagram that's shorter than 12 bytes, or doesn't begin with `OGH?`, gets no reply.
 
 ## A reply
@@ -49,14 +50,15 @@ A datagram that's shorter than 12 bytes, or doesn't begin with `OGH?`, gets no r
 
 Only a checked request gets 5, 6 or 7.
 
-A line is given like this. A nudge ends after the first two fields.
+A line is given like this. A nudge ends after the first two fields, and detail 131 lists wrong marks
+[in its own way](#all-the-mistakes-at-once).
 
 | Offset | Bytes | Field |
 |-|-|-|
 | 10 | 1 | 0 for a row, 1 for a column |
 | 11 | 1 | Which one |
 | 12 | 1 | The code of the hint's technique or the contradiction's fault, or the row's number of wrong marks |
-| 13 | 1 | The number of cells, n. It's 0 except in a hint with detail 2, and with detail 130 |
+| 13 | 1 | The number of cells, n. It's 0 except in a hint with detail 2 or 131, and with detail 130 |
 | 14 | 2n | For each cell, its position along the line, and 1 to shade it or 2 to cross it |
 | 14 + 2n | The rest | The reasoning in English, as ASCII |
 
@@ -82,6 +84,26 @@ A checked request gets the first of these that applies.
 
 Wrong marks are listed as a hint's cells are, in order along the line, each with the value that it
 should have. The English for status 5 is like "This row has 2 wrong marks, of 3 in the grid."
+
+## All the mistakes at once
+
+Detail 131 makes the same check as 130, and gets the same reply, except for the list that comes with
+status 1 or 5. That has the wrong marks of the whole grid. There's no detail 3.
+
+| Offset | Bytes | Field |
+|-|-|-|
+| 10 | 3 | The line and the code, as at 130 |
+| 13 | 2 | The number of marks listed, n, with its high byte first |
+| 15 | 3n | For each mark, its row, its column, and 1 to shade it or 2 to cross it |
+| 15 + 3n | The rest | The English, as at 130 |
+
+The marks go from the top row down, and from left to right within a row, even when the reply names a
+column. A contradiction with no wrong mark in the grid has an n of 0.
+
+**The list stops at the last mark that keeps the reply no longer than the request.** A request of 512
+bytes has room for at least 130 marks, and each 3 bytes more make room for another. The list is
+complete if the reply is at least 3 bytes shorter than the request, and otherwise may not be. To be
+sure of them all, pad the request with zeros to 512 bytes plus 3 for each marked cell.
 
 ## Techniques, from the easiest
 

@@ -15,10 +15,13 @@ pub type Corrections = List<Reveal> where it.size <= max_size
 // A wrong mark anywhere in the grid, with the value that its cell should have.
 pub data Mistake { row: Position, column: Position, value: Value }
 
+// A grid's wrong marks, from the top row down, and from left to right.
+pub type Mistakes = List<Mistake> where it.size <= max_size * max_size
+
 pub type Verdict =
-  | contradiction(LineId, Fault, in_line: Corrections, in_grid: List<Mistake>)
+  | contradiction(LineId, Fault, in_line: Corrections, in_grid: Mistakes)
   | clash
-  | wrong_marks(row: Position, in_row: Corrections, in_grid: List<Mistake>)
+  | wrong_marks(row: Position, in_row: Corrections, in_grid: Mistakes)
   | dead_end
   | passed(Advice)
 
@@ -194,8 +197,7 @@ fn wrong_marks(puzzle: Puzzle, id: LineId, settled: Puzzle) -> Corrections {
   wrong
 }
 
-// Lists the grid's wrong marks from the top row down, and from left to right.
-fn mistakes(puzzle: Puzzle, settled: Puzzle) -> List<Mistake> {
+fn mistakes(puzzle: Puzzle, settled: Puzzle) -> Mistakes {
   proved require settled.row_clues == puzzle.row_clues, settled.column_clues == puzzle.column_clues
   claim never panics
 

@@ -1,7 +1,7 @@
 // Works out the datagram that answers a request.
 
 import ./advice { Advice, advise }
-import ./check { Corrections, Verdict, check }
+import ./check { Corrections, Mistake, Mistakes, Verdict, check }
 import ./fault { Fault }
 import ./puzzle { LineId }
 import ./request { Detail, Refusal, Request }
@@ -10,6 +10,10 @@ import ./technique { Technique }
 import ./wording
 
 const magic = "OGH!"
+
+// Where a list of the whole grid's wrong marks begins, and the bytes that each takes.
+const mistakes_offset = 15
+const mistake_size = 3
 
 table Status    | code: u8 {
   hint          | 0
@@ -39,12 +43,14 @@ pub fn to(datagram: [u8]) -> List<u8>? uses nothing {
   claim if result is some(bytes) { bytes.size <= datagram.size }
   claim if result is some(bytes) { bytes.starts_with("OGH!".bytes + datagram[4..8] + [1]) }
   claim if result is some(bytes) and request.decode(datagram) returns asked {
-    answers(bytes, asked)
+    answers(bytes, asked, datagram.size)
   }
 
   // Whatever puzzle a device packs, the reply is about that one.
   claim every sent: Request {
-    if result is some(bytes) and request.spells(datagram, sent) { answers(bytes, sent) }
+    if result is some(bytes) and request.spells(datagram, sent) {
+      answers(bytes, sent, datagram.size)
+    }
   }
 
   claim if result is some(bytes) and request.decode(datagram) fails refusal {
@@ -54,11 +60,14 @@ pub fn to(datagram: [u8]) -> List<u8>? uses nothing {
   // Whatever else a request for a nudge holds, its reply has no room for more than a line's name.
   claim if result is some(bytes) and datagram.get(9) is some(0 | 128) { bytes.size <= 12 }
 
+  // Only a list of the whole grid's wrong marks needs more than the least padding.
+  claim if result is some(bytes) and datagram.get(9) is not some(131) { bytes.size <= 512 }
+
   id = try request.id_of(datagram)
   prove big_endian_bytes(id, 4) == datagram[4..8]
   asked = request.decode(datagram) catch refusal { return header(id, :refused) + [refusal.code] }
   if asked.is_checked {
-    encode_verdict(id, check(asked.puzzle), asked.detail)
+    encode_verdict(id, check(asked.puzzle), asked.detail, datagram.size)
   } else {
     encode(id, advise(asked.puzzle), asked.detail)
   }
@@ -79,18 +88,29 @@ fn encode(id: u32, advice: Advice, detail: Detail) -> List<u8> {
   }
 }
 
-fn encode_verdict(id: u32, verdict: Verdict, detail: Detail) -> List<u8> {
-  claim result.size <= request.min_size and has_header(result, id)
-  claim tells_verdict(result, verdict, detail)
+// `room` is the request's size, which the reply mustn't exceed.
+fn encode_verdict(id: u32, verdict: Verdict, detail: Detail, room: Size) -> List<u8> {
+  proved require room >= request.min_size
+  claim result.size <= if detail is :all_mistakes { room } else { request.min_size }
+  claim has_header(result, id) and tells_verdict(result, verdict, detail, room)
 
   match verdict {
+    :contradiction(line, fault, _, in_grid) if detail is :all_mistakes => {
+      text = wording.of_fault(fault, line.axis)
+      header(id, :contradiction) + about_grid(line, fault.code(), in_grid, text, room)
+    }
     :contradiction(line, fault, wrong, _) => contradiction(id, line, fault, wrong, detail)
     :clash => header(id, :clash)
     :wrong_marks(_, _, _) if detail is :nudge => header(id, :wrong_marks)
     :wrong_marks(index, wrong, in_grid) => {
       row = LineId { axis: :row, index }
       text = wording.of_wrong_marks(wrong.size, in_grid.size)
-      header(id, :wrong_marks) + about_line(row, detail, u8(wrong.size), wrong, text)
+      header(id, :wrong_marks)
+        + if detail is :all_mistakes {
+          about_grid(row, u8(wrong.size), in_grid, text, room)
+        } else {
+          about_line(row, detail, u8(wrong.size), wrong, text)
+        }
     }
     :dead_end => header(id, :dead_end)
     :passed(advice) => encode(id, advice, detail)
@@ -117,7 +137,7 @@ fn about_line(line: LineId, detail: Detail, code: u8, reveals: [Reveal], text: S
   if detail is :nudge { return bytes }
 
   bytes.push(code)
-  bytes.extend(if detail is :cells { cell_list(reveals) } else { cell_list([]) })
+  bytes.extend(if detail is :explanation { cell_list([]) } else { cell_list(reveals) })
   bytes.extend(text)
   bytes
 }
@@ -136,14 +156,42 @@ fn cell_list(reveals: [Reveal]) -> List<u8> {
   bytes
 }
 
+// A reply that's longer than its request could amplify a flood, so the list stops at the last mark
+// that fits. A device that wants more of it pads its request.
+fn about_grid(line: LineId, code: u8, mistakes: Mistakes, text: Str, room: Size) -> List<u8> {
+  proved require mistakes_offset + text.size <= room
+
+  listed = mistakes.first_items((room - mistakes_offset - text.size) / mistake_size)
+  var bytes: List<u8> = [line.axis.code, u8(line.index), code]
+  bytes.extend(mistake_list(listed))
+  bytes.extend(text)
+  bytes
+}
+
+fn mistake_list(mistakes: [Mistake]) -> List<u8> {
+  proved require mistakes.size <= 65_535
+  claim never panics
+  claim result.size == 2 + 3 * mistakes.size and lists_mistakes(result, 0, mistakes)
+
+  var bytes = List<u8>()
+  bytes.put_be16(u16(mistakes.size))
+  for mistake in mistakes {
+    bytes.push(u8(mistake.row))
+    bytes.push(u8(mistake.column))
+    bytes.push(mistake.value.code)
+  }
+
+  bytes
+}
+
 spec fn has_header(bytes: [u8], id: u32) -> Bool {
   bytes.starts_with("OGH!".bytes + big_endian_bytes(id, 4) + [1])
 }
 
-spec fn answers(bytes: [u8], asked: Request) -> Bool {
+spec fn answers(bytes: [u8], asked: Request, room: Int) -> Bool {
   asked.puzzle.clues_fit()
     and if asked.is_checked {
-      tells_verdict(bytes, check(asked.puzzle), asked.detail)
+      tells_verdict(bytes, check(asked.puzzle), asked.detail, room)
     } else {
       tells(bytes, advise(asked.puzzle), asked.detail)
     }
@@ -169,13 +217,17 @@ spec fn tells(bytes: [u8], advice: Advice, detail: Detail) -> Bool {
   }
 }
 
-spec fn tells_verdict(bytes: [u8], verdict: Verdict, detail: Detail) -> Bool {
+spec fn tells_verdict(bytes: [u8], verdict: Verdict, detail: Detail, room: Int) -> Bool {
   bytes.size >= 10 and match verdict {
-    :contradiction(line, fault, wrong, _) => {
+    :contradiction(line, fault, wrong, in_grid) => {
       text = wording.of_fault(fault, line.axis)
       bytes[9] == 1
         and names_line(bytes, line)
-        and gives_detail(bytes, detail, fault_code(fault), wrong, text)
+        and if detail is :all_mistakes {
+          shows_mistakes(bytes, fault_code(fault), in_grid, text, room)
+        } else {
+          gives_detail(bytes, detail, fault_code(fault), wrong, text)
+        }
     }
     :clash => bytes[9] == 7 and bytes.size == 10
     :wrong_marks(_, _, _) if detail is :nudge => bytes[9] == 5 and bytes.size == 10
@@ -183,7 +235,11 @@ spec fn tells_verdict(bytes: [u8], verdict: Verdict, detail: Detail) -> Bool {
       text = wording.of_wrong_marks(wrong.size, in_grid.size)
       bytes[9] == 5
         and names_line(bytes, LineId { axis: :row, index })
-        and gives_detail(bytes, detail, u8(wrong.size), wrong, text)
+        and if detail is :all_mistakes {
+          shows_mistakes(bytes, u8(wrong.size), in_grid, text, room)
+        } else {
+          gives_detail(bytes, detail, u8(wrong.size), wrong, text)
+        }
     }
     :dead_end => bytes[9] == 6 and bytes.size == 10
     :passed(advice) => tells(bytes, advice, detail)
@@ -200,7 +256,7 @@ spec fn gives_detail(bytes: [u8], detail: Detail, code: u8, reveals: [Reveal], t
   match detail {
     :nudge => bytes.size == 12
     :explanation => explains(bytes, code, [], text)
-    :cells => explains(bytes, code, reveals, text)
+    :cells | :all_mistakes => explains(bytes, code, reveals, text)
   }
 }
 
@@ -216,6 +272,28 @@ spec fn lists_cells(bytes: [u8], offset: Size, reveals: [Reveal]) -> Bool {
     and every index, cell in reveals {
       bytes[offset + 1 + 2 * index] == cell.at
         and bytes[offset + 2 + 2 * index] == if cell.value is :shaded { 1 } else { 2 }
+    }
+}
+
+// The reply lists the first of the mistakes, and leaves one out only if it has no room for another.
+spec fn shows_mistakes(bytes: [u8], code: u8, mistakes: [Mistake], text: Str, room: Int) -> Bool {
+  if bytes.size < 15 { return false }
+
+  count = 256 * bytes[13] + bytes[14]
+  count <= mistakes.size
+    and (count == mistakes.size or bytes.size + 3 > room)
+    and lists_mistakes(bytes, 13, mistakes[..count])
+    and bytes[12] == code
+    and bytes[15 + 3 * count..] == text.bytes
+}
+
+spec fn lists_mistakes(bytes: [u8], offset: Size, mistakes: [Mistake]) -> Bool {
+  bytes.size >= offset + 2 + 3 * mistakes.size
+    and 256 * bytes[offset] + bytes[offset + 1] == mistakes.size
+    and every index, mistake in mistakes {
+      bytes[offset + 2 + 3 * index] == mistake.row
+        and bytes[offset + 3 + 3 * index] == mistake.column
+        and bytes[offset + 4 + 3 * index] == if mistake.value is :shaded { 1 } else { 2 }
     }
 }
 

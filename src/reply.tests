@@ -1,10 +1,15 @@
-import ./device { marks_of, pack, puzzle_of, with_clues }
-import ./line { Length }
+import random
+import ./device { marks_of, new_puzzle, pack, puzzle_of, with_clues }
+import ./line { Length, Mark }
+import ./model
 import ./puzzle { Puzzle }
+import ./tutor
 
 // Returns what follows the magic, the id and the version.
-fn send(puzzle: Puzzle, detail: u8) -> List<u8> {
-  bytes = to(pack(puzzle, detail)) else panic("there was no reply")
+fn send(puzzle: Puzzle, detail: u8, padded_to: Size = 512) -> List<u8> {
+  var datagram = pack(puzzle, detail)
+  datagram.grow_to(padded_to, 0)
+  bytes = to(datagram) else panic("there was no reply")
   expect bytes[..9] == concat(["OGH!abcd", [1]])
   copy bytes[9..]
 }
@@ -117,7 +122,7 @@ test "a check that finds nothing changes nothing" {
   expect ask(tee, "### .#. .#.", 128 + level) == [2]
 }
 
-expect ask(tee, "... ... ...", each(3, 127, 131, 255)) == [4, 3]
+expect ask(tee, "... ... ...", each(3, 127, 132, 255)) == [4, 3]
 
 test "of two pictures, neither is blamed" {
   expect ask("#x x#", "#. ..", 130) == concat([[0, 0, 0, 2, 1], [1, 2], one_is_shaded])
@@ -146,4 +151,108 @@ test "clues clash if their totals differ, though no line shows it" {
   // But for the totals, the bottom row would be settled.
   expect send(with_clues([[1], [1], [1], []], [[1], [1]], ".. .. .. #."), 130)
     == concat([[1, 0, 3, 1, 0], "You've shaded 1 cell, but the clue asks for 0."])
+}
+
+test "detail 131 lists the wrong marks of every row" {
+  expect ask(tee, "... #.. ...", 131)
+    == concat([[5, 0, 1, 1, 0, 1], [1, 0, 2], "This row has 1 wrong mark, of 1 in the grid."])
+
+  puzzle = with_clues([[3], [2], [], [1]], [[1, 1], [2], [1], [1]], ".... x..# .... .#..")
+  text = "This row has 2 wrong marks, of 3 in the grid."
+  expect send(puzzle, 131) == concat([[5, 0, 1, 2, 0, 3], [1, 0, 1], [1, 3, 2], [3, 1, 2], text])
+}
+
+test "detail 131 lists them row by row, even when it names a column" {
+  text = "The clue asks for 3 cells, but your crosses leave 2."
+  expect ask(tee, "... #x. ..#", 131)
+    == concat([[1, 1, 1, 2, 0, 3], [1, 0, 2], [1, 1, 1], [2, 2, 2], text])
+}
+
+test "detail 131 lists no mark on a cell that isn't settled" {
+  text = "You've shaded 1 cell, but the clue asks for 0."
+  expect send(with_clues([[1, 1], [1, 1]], [[1], [1], [], [2]], "#.#. ...x"), 131)
+    == concat([[1, 1, 2, 1, 0, 2], [0, 2, 2], [1, 3, 1], text])
+  expect ask("#x x#", "## ..", 131)
+    == concat([[1, 0, 0, 1, 0, 0], "You've shaded 2 cells, but the clue asks for 1."])
+  expect send(with_clues([[2], []], [[2], []], ".. #."), 131) == concat([[1, 0, 1, 1, 0, 0], text])
+}
+
+test "for any other status, detail 131 gets the reply of 130" {
+  text = "Only the 1st run (3) is left, and there's just room for it in columns 1 to 3."
+  rows: List<List<Length>> = [[1], [1, 1], [1, 1], [2]]
+  detail: u8 = each(130, 131)
+  expect ask(tee, "... ... ...", detail) == concat([[0, 0, 0, 3, 3], [0, 1], [1, 1], [2, 1], text])
+  expect ask(tee, "### .#. .#.", detail) == [2]
+  expect ask("#x x#", ".. ..", detail) == [3]
+  expect send(with_clues(rows, [[1, 1], [2], [1], [2]], "#... .... .... ...."), detail) == [6]
+  expect send(with_clues([[2], []], [[2], []], ".. .."), detail) == [7]
+}
+
+fn bytes_of(mistakes: [Mistake]) -> List<u8> {
+  var bytes: List<u8> = [u8(mistakes.size / 256), u8(mistakes.size % 256)]
+  for cell in mistakes {
+    bytes.extend([u8(cell.row), u8(cell.column), if cell.value is :shaded { 1 } else { 2 }])
+  }
+
+  bytes
+}
+
+// Returns the reply at 130, with these marks in place of its list.
+fn with_list(puzzle: Puzzle, mistakes: [Mistake]) -> List<u8> {
+  at_130 = send(puzzle, 130)
+  concat([at_130[..4], bytes_of(mistakes), at_130[5 + 2 * Int(at_130[4])..]])
+}
+
+test "detail 131 differs from 130 only in its list, which is the tutor's" {
+  var rng = random.new(5)
+  for _ in 0..1500 {
+    puzzle = model.random_puzzle(edit rng, 8)
+    expect send(puzzle, 131) == match tutor.verdict_for(puzzle) {
+      :contradiction(_, _, _, in_grid) | :wrong_marks(_, _, in_grid) => with_list(puzzle, in_grid)
+      else => send(puzzle, 130)
+    }
+  }
+}
+
+// A blank picture of 20 by 20, in which the player has shaded the first `count` cells.
+fn blank_picture_with_slips(count: Int) -> (Puzzle, List<Mistake>) {
+  var puzzle = new_puzzle(List.filled(20, List.filled(20, Mark.crossed)))
+  slips = List.filled_by(count, at => Mistake { row: at / 20, column: at % 20, value: :blank })
+  for slip in slips { puzzle.marks[slip.row][slip.column] = :shaded }
+  (puzzle, slips)
+}
+
+test "a list that would outgrow its request stops at the last mark that fits" {
+  // The English takes 48 bytes, so 149 marks make a reply of 510.
+  (count, padded_to, listed) = each(
+    (149, 512, 149),
+    (150, 512, 149),
+    (150, 513, 150),
+    (400, 831, 256),
+    (400, 1262, 399),
+    (400, 1263, 400),
+    (400, 65_535, 400),
+  )
+
+  (puzzle, slips) = blank_picture_with_slips(count)
+  expect send(puzzle, 131, padded_to) == with_list(puzzle, slips[..listed])
+}
+
+test "wrong marks that no line shows are cut short too, and the English still counts them all" {
+  // The picture is a staircase. The slips lie above it, as many as each line's run could cover.
+  picture = List.filled_by(36, row => {
+    List.filled_by(36, column => if column <= row { Mark.shaded } else { Mark.crossed })
+  })
+
+  var puzzle = new_puzzle(picture), slips = List<Mistake>()
+  for row in 0..36 {
+    for column in row + 1..=min(2 * row + 1, (36 + row) / 2) {
+      puzzle.marks[row][column] = :shaded
+      slips.push(Mistake { row, column, value: :blank })
+    }
+  }
+
+  text = "This row has 1 wrong mark, of 222 in the grid."
+  expect send(puzzle, 131) == concat([[5, 0, 0, 1], bytes_of(slips[..150]), text])
+  expect send(puzzle, 131, padded_to: 1000) == concat([[5, 0, 0, 1], bytes_of(slips), text])
 }

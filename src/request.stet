@@ -13,8 +13,8 @@ pub const version: u8 = 1
 // The magic, the id, the version, the detail, the width and the height.
 const header_size = 12
 
-// A sender's address can be forged. Requests are padded to a size that no reply exceeds, so a
-// forger can't make the server send a victim more than the forger sent.
+// A sender's address can be forged. Requests are padded to a size that any reply can be kept
+// within, so a forger can't make the server send a victim more than the forger sent.
 pub const min_size = 512
 
 pub table Refusal | code: u8 {
@@ -33,6 +33,7 @@ pub table Detail | code: u8 {
   nudge          | 0
   explanation    | 1
   cells          | 2
+  all_mistakes   | 3  // Only a checked request can ask for this.
 }
 
 // Added to a detail's code, this asks for the marks to be checked first.
@@ -69,7 +70,9 @@ pub fn decode(datagram: [u8]) -> Request fails Refusal {
 
   code = next_byte(edit input)
   detail = Detail.all.first_where(each => each.code == code % check_flag) else fail :unknown_detail
-  Request { detail, is_checked: code >= check_flag, puzzle: read_puzzle(edit input) }
+  is_checked = code >= check_flag
+  if detail is :all_mistakes and not is_checked { fail :unknown_detail }
+  Request { detail, is_checked, puzzle: read_puzzle(edit input) }
 }
 
 fn read_puzzle(edit input: Cursor) -> Puzzle fails Refusal {
@@ -210,6 +213,7 @@ pub spec fn spells(datagram: [u8], asked: Request) -> Bool {
   datagram.size >= 512
     and datagram[8] == 1
     and datagram[9] == detail_code(asked.detail) + (if asked.is_checked { 128 } else { 0 })
+    and datagram[9] != 3
     and spells_puzzle(datagram[10..], asked.puzzle)
 }
 
@@ -218,6 +222,7 @@ spec fn detail_code(detail: Detail) -> Int {
     :nudge => 0
     :explanation => 1
     :cells => 2
+    :all_mistakes => 3
   }
 }
 

@@ -30,8 +30,12 @@ test "a puzzle of any shape reads back as it was packed" {
 }
 
 test "adding 128 to a detail asks for a check, and changes nothing else" {
-  (code, detail) =
-    each((u8(128), Detail.nudge), (u8(129), Detail.explanation), (u8(130), Detail.cells))
+  (code, detail) = each(
+    (u8(128), Detail.nudge),
+    (u8(129), Detail.explanation),
+    (u8(130), Detail.cells),
+    (u8(131), Detail.all_mistakes),
+  )
   puzzle = puzzle_of("#x", "#.")
   expect decode(pack(puzzle, code)) == Request { detail, is_checked: true, puzzle }
   expect decode(padded([1, code, 1, 1])[..511]) fails :not_padded
@@ -42,6 +46,7 @@ test "adding 128 to a detail asks for a check, and changes nothing else" {
 expect decode(padded([2, 0, 1, 1])) fails :unknown_version
 expect decode(padded([1, 0, 1, 1])[..511]) fails :not_padded
 expect decode(padded([1, 3, 1, 1])) fails :unknown_detail
+expect decode(padded([1, 3, 0, 0])) fails :unknown_detail
 expect decode(padded([1, 0, each(0, 101), 1])) fails :bad_size
 expect decode(padded([1, 0, 1, each(0, 101)])) fails :bad_size
 expect decode(padded([1, 0, 3, 1, 1, each(0, 4, 255)])) fails :bad_clue
