@@ -47,7 +47,7 @@ fn send(port: net.Port, datagram: [u8]) -> net.Socket {
 fn check_reply(socket: net.Socket, id: Int, expected: [u8]) {
   reply = tasks.limit_waits(20s, () => {
     var bytes = List<u8>()
-    if Udp.receive(socket, edit bytes, 512) is not :ok(_, _) { panic("there was no reply") }
+    if Udp.receive(socket, edit bytes, 65_535) is not :ok(_, _) { panic("there was no reply") }
     bytes
   })
 
@@ -76,20 +76,30 @@ fn check_a_row_of_wrong_marks(port: net.Port) {
   check_reply(send(port, request(5, 130, 100, largest_puzzle([100], 0b10_10_10_10))), 5, whole_row)
 }
 
+// Every cell is crossed, and should be shaded.
+fn check_a_grid_of_wrong_marks(port: net.Port, padded_to: Int, listed: u16) {
+  var datagram = request(6, 131, 100, largest_puzzle([100], 0b10_10_10_10))
+  datagram.grow_to(padded_to, 0)
+  var expected = concat([[1, 0, 0, 2], listed.be_bytes()])
+  for at in 0..listed { expected.extend([u8(at / 100), u8(at % 100), 1]) }
+  expected.extend("The clue asks for 100 cells, but your crosses leave 0.")
+  check_reply(send(port, datagram), 6, expected)
+}
+
 // Checks cost the most at the density where pictures can only just be solved a line at a time.
-fn check_time_of_checks(port: net.Port, size: u8, density: F64, limit: Duration) {
+fn check_time_of_checks(port: net.Port, detail: u8, size: u8, density: F64, limit: Duration) {
   var rng = random.new(1)
   for id in 0..20 {
-    datagram = request(id, 130, size, random_puzzle(edit rng, size, density))
+    datagram = request(id, detail, size, random_puzzle(edit rng, size, density))
 
-    // The machine may be busy with other work, so the quickest of a few counts.
-    times = List.filled_by(3, _ => {
+    // The machine may be busy with other work, so a slow check gets a few tries.
+    for attempt in 1..=3 {
       start = Clock.monotonic()
       check_reply(send(port, datagram), id, [0])
-      Clock.monotonic() - start
-    })
-
-    if times.all(time => time >= limit) { panic("checking {size} by {size} took {times[0]}") }
+      time = Clock.monotonic() - start
+      if time < limit { break }
+      if attempt == 3 { panic("checking {size} by {size} took {time}") }
+    }
   }
 }
 
@@ -115,8 +125,13 @@ fn main() {
   check_empty_datagram(port)
   check_largest_requests(port)
   check_a_row_of_wrong_marks(port)
-  check_time_of_checks(port, 30, 0.55, 50ms)
-  check_time_of_checks(port, 100, 0.64, 2s)
+  check_a_grid_of_wrong_marks(port, padded_to: 2912, listed: 947)
+  check_a_grid_of_wrong_marks(port, padded_to: 65_507, listed: 10_000)
+  for detail in 130..=131 {
+    check_time_of_checks(port, u8(detail), 30, 0.55, 50ms)
+    check_time_of_checks(port, u8(detail), 100, 0.64, 2s)
+  }
+
   check_many_devices(port)
   if exec.stop(server, :term, 10s) is not :exited(0) { panic("the server didn't stop cleanly") }
 }
