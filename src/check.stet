@@ -36,10 +36,12 @@ spec fn can_go_on(puzzle: Puzzle) -> Bool {
 
 spec fn is_fair(verdict: Verdict, puzzle: Puzzle, picture: Puzzle) -> Bool {
   match verdict {
-    :contradiction(id, _, wrong, _) => are_wrong(wrong, id, puzzle, picture)
+    :contradiction(id, _, wrong, in_grid) =>
+      are_wrong(wrong, id, puzzle, picture) and are_mistakes(in_grid, puzzle, picture)
     :clash => false
-    :wrong_marks(index, wrong, _) =>
-      not wrong.is_empty() and are_wrong(wrong, LineId { axis: :row, index }, puzzle, picture)
+    :wrong_marks(index, wrong, in_grid) => not wrong.is_empty()
+      and are_wrong(wrong, LineId { axis: :row, index }, puzzle, picture)
+      and are_mistakes(in_grid, puzzle, picture)
     :dead_end | :passed(_) => true
   }
 }
@@ -55,6 +57,33 @@ spec fn corrects(cell: Reveal, line: Line, right: Line) -> Bool {
   match cell.value {
     :shaded => right.marks.get(cell.at) == Mark.shaded and line.marks.get(cell.at) == Mark.crossed
     :blank => right.marks.get(cell.at) == Mark.crossed and line.marks.get(cell.at) == Mark.shaded
+  }
+}
+
+spec fn are_mistakes(listed: [Mistake], puzzle: Puzzle, picture: Puzzle) -> Bool {
+  every mistake in listed { is_mistake(mistake, puzzle, picture) }
+}
+
+// The same as `corrects`, for a cell of the whole grid.
+spec fn is_mistake(mistake: Mistake, puzzle: Puzzle, right: Puzzle) -> Bool {
+  id = LineId { axis: :row, index: mistake.row }
+  cell = Reveal { at: mistake.column, value: mistake.value }
+  puzzle.has(id) and right.has(id) and corrects(cell, puzzle.line(id), right.line(id))
+}
+
+// The cell is settled with this value, and the player has marked it the other way.
+spec fn is_wrong(mistake: Mistake, puzzle: Puzzle) -> Bool {
+  totals_agree(puzzle)
+    and work.on(puzzle.unmarked()) is some(settled)
+    and is_mistake(mistake, puzzle, settled)
+}
+
+// From the top row down, and from left to right, so that no cell comes twice.
+spec fn is_in_order(listed: [Mistake]) -> Bool {
+  every index, later in listed {
+    every earlier in listed[..index] {
+      earlier.row < later.row or (earlier.row == later.row and earlier.column < later.column)
+    }
   }
 }
 
@@ -84,6 +113,12 @@ pub fn check(puzzle: Puzzle) -> Verdict {
     if puzzle.has_picture(picture) { result is :passed(_) }
   }
 
+  // The grid's list has each wrong mark once, and nothing else.
+  claim if result is :contradiction(_, _, _, in_grid) | :wrong_marks(_, _, in_grid) {
+    is_in_order(in_grid)
+      and every mistake: Mistake { in_grid.has(mistake) == is_wrong(mistake, puzzle) }
+  }
+
   // If the clues give the whole picture a line at a time, only marks that it has can pass.
   claim if result is :passed(_) and work.on(puzzle.unmarked()) is some(answer) {
     if answer.marks.all(row => not row.has(:unknown)) { answer.extends(puzzle) }
@@ -101,6 +136,7 @@ pub fn check(puzzle: Puzzle) -> Verdict {
   in_grid = mistakes(puzzle, settled)
   if in_grid.first() is some(topmost) {
     in_row = wrong_marks(puzzle, LineId { axis: :row, index: topmost.row }, settled)
+    prove in_row.has(Reveal { at: topmost.column, value: topmost.value })
     return :wrong_marks(topmost.row, in_row, in_grid)
   }
 
@@ -141,9 +177,7 @@ fn settle(puzzle: Puzzle) -> Puzzle? {
   proved require puzzle.clues_fit()
   claim never panics
   claim terminates
-  claim if result is not none {
-    totals_agree(puzzle) and result == work.on(puzzle.unmarked())
-  }
+  claim result == if totals_agree(puzzle) { work.on(puzzle.unmarked()) } else { none }
 
   claim every end: Puzzle {
     if totals_agree(puzzle) and is_end_for(end, puzzle) {
@@ -178,6 +212,10 @@ fn wrong_marks(puzzle: Puzzle, id: LineId, settled: Puzzle) -> Corrections {
     result.has(cell) == corrects(cell, puzzle.line(id), settled.line(id))
   }
 
+  claim every index, later in result {
+    every earlier in result[..index] { earlier.at < later.at }
+  }
+
   claim every end: Puzzle {
     if end.extends(settled) { are_wrong(result, id, puzzle, end) }
   }
@@ -200,12 +238,17 @@ fn wrong_marks(puzzle: Puzzle, id: LineId, settled: Puzzle) -> Corrections {
 fn mistakes(puzzle: Puzzle, settled: Puzzle) -> Mistakes {
   proved require settled.row_clues == puzzle.row_clues, settled.column_clues == puzzle.column_clues
   claim never panics
+  claim is_in_order(result)
+  claim every mistake: Mistake { result.has(mistake) == is_mistake(mistake, puzzle, settled) }
 
   var found = List<Mistake>()
   for row in 0..puzzle.marks.size {
-    for cell in wrong_marks(puzzle, LineId { axis: :row, index: row }, settled) {
-      found.push(Mistake { row, column: cell.at, value: cell.value })
+    invariant every mistake: Mistake {
+      found.has(mistake) == (mistake.row < row and is_mistake(mistake, puzzle, settled))
     }
+
+    in_row = wrong_marks(puzzle, LineId { axis: :row, index: row }, settled)
+    found.append(in_row.map(cell => Mistake { row, column: cell.at, value: cell.value }))
   }
 
   found
