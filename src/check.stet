@@ -124,6 +124,7 @@ pub fn check(puzzle: Puzzle) -> Verdict {
     if answer.marks.all(row => not row.has(:unknown)) { answer.extends(puzzle) }
   }
 
+  // A picture is one way for the work to end, which is why marks that it keeps always pass.
   proof pictures_are_ends(puzzle)
   advice = advise(puzzle)
   if advice is :contradiction(id, fault) {
