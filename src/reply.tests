@@ -238,6 +238,12 @@ test "a list that would outgrow its request stops at the last mark that fits" {
   expect send(puzzle, 131, padded_to) == with_list(puzzle, slips[..listed])
 }
 
+test "512 bytes, plus 3 for each marked cell, are enough for the whole list" {
+  count = each(1, 150, 400)
+  (puzzle, slips) = blank_picture_with_slips(count)
+  expect send(puzzle, 131, 512 + 3 * count) == with_list(puzzle, slips)
+}
+
 test "wrong marks that no line shows are cut short too, and the English still counts them all" {
   // The picture is a staircase. The slips lie above it, as many as each line's run could cover.
   picture = List.filled_by(36, row => {
