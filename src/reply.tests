@@ -144,6 +144,15 @@ test "clues that clash are reported after a contradiction, and settle nothing" {
     == concat([[1, 0, 1, 1, 0], "You've shaded 1 cell, but the clue asks for 0."])
 }
 
+test "a check doesn't blame a line of mine for a misprint, though an unchecked request does" {
+  puzzle = with_clues([[1], [2]], [[1], [], [2]], ".x. .x.")
+  text = "There's no way to fit the runs, in order, so that they cover every shaded cell and miss "
+    + "every cross."
+  expect send(puzzle, 0) == [1, 0, 1]
+  expect send(puzzle, 2) == concat([[1, 0, 1, 4, 0], text])
+  expect send(puzzle, each(128, 129, 130, 131)) == [7]
+}
+
 test "clues clash if their totals differ, though no line shows it" {
   puzzle = with_clues([[1], [1], [1]], [[1], [1]], ".. .. ..")
   expect send(puzzle, 128) == [7] and send(puzzle, 0) == [3]
