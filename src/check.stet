@@ -34,6 +34,8 @@ spec fn can_go_on(puzzle: Puzzle) -> Bool {
   totals_agree(puzzle) and any end: Puzzle { is_end_for(end, puzzle) }
 }
 
+spec fn clues_clash(puzzle: Puzzle) -> Bool { not can_go_on(puzzle.unmarked()) }
+
 spec fn is_fair(verdict: Verdict, puzzle: Puzzle, picture: Puzzle) -> Bool {
   match verdict {
     :contradiction(id, _, wrong, in_grid) =>
@@ -91,6 +93,9 @@ pub fn check(puzzle: Puzzle) -> Verdict {
   proved require puzzle.clues_fit()
   claim never panics
   claim terminates
+
+  // Clues that clash are always reported, whatever is marked.
+  claim (result is :clash) == clues_clash(puzzle)
 
   // A contradiction comes first, and a check that passes changes nothing.
   claim match (advise(puzzle), result) {

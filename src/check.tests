@@ -116,3 +116,14 @@ test "once a check has passed, following hints leads to no mistake of any kind" 
     expect last is :solved | :stuck
   }
 }
+
+test "a player who has only followed hints is never blamed, even if the clues are misprinted" {
+  var rng = random.new(5), led_astray = 0
+  for _ in 0..1000 {
+    puzzle = model.random_puzzle(edit rng, 7).unmarked()
+    (_, last) = follow_hints(puzzle, grid => { expect check(grid) is :clash | :passed(_) })
+    if last is :contradiction(_, _) { led_astray += 1 }
+  }
+
+  expect led_astray >= 100
+}
