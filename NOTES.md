@@ -28,6 +28,7 @@
 11. Each mark that detail 131 lists really is wrong, is listed once, and comes with the value that
     its cell should have.
 12. Detail 131 changes no reply to details 0 to 2 or 128 to 130.
+13. If the clues clash, a check tells me so, whatever I've marked.
 
 ## Other rules
 - Of equally easy hints, or of several contradictions, rows come before columns, and then the top or
@@ -41,7 +42,7 @@
   some line can't be finished. The clues *clash* if the rows' and the columns' totals differ, or if
   working on the unmarked grid reaches such a line. Otherwise the cells that it marks are *settled*,
   and a mark is *wrong* if its cell is settled the other way. Clues that clash settle nothing.
-- A check reports the first of these that it finds: a contradiction, clues that clash, the topmost
+- A check reports the first of these that it finds: clues that clash, a contradiction, the topmost
   row with a wrong mark, and a *dead end*, where working on the player's grid reaches a line that
   can't be finished. If it finds none, the reply is the same as without a check.
 - A checked nudge says that some mark is wrong, but not in which row.

@@ -76,8 +76,8 @@ A checked request gets the first of these that applies.
 
 | If | Status | The reply |
 |-|-|-|
-| A line contradicts its clue | 1 | As without a check. At 130 it also lists that line's wrong marks |
 | The clues clash | 7 | |
+| A line contradicts its clue | 1 | As without a check. At 130 it also lists that line's wrong marks |
 | Some mark is wrong | 5 | At 129, the topmost row that has one. At 130 it also lists that row's wrong marks |
 | Working on the player's grid reaches a line that can't be finished | 6 | |
 | Otherwise | 0, 2 or 3 | As without a check |

@@ -19,8 +19,8 @@ pub data Mistake { row: Position, column: Position, value: Value }
 pub type Mistakes = List<Mistake> where it.size <= max_size * max_size
 
 pub type Verdict =
-  | contradiction(LineId, Fault, in_line: Corrections, in_grid: Mistakes)
   | clash
+  | contradiction(LineId, Fault, in_line: Corrections, in_grid: Mistakes)
   | wrong_marks(row: Position, in_row: Corrections, in_grid: Mistakes)
   | dead_end
   | passed(Advice)
@@ -97,8 +97,9 @@ pub fn check(puzzle: Puzzle) -> Verdict {
   // Clues that clash are always reported, whatever is marked.
   claim (result is :clash) == clues_clash(puzzle)
 
-  // A contradiction comes first, and a check that passes changes nothing.
+  // A contradiction comes next, and a check that passes changes nothing.
   claim match (advise(puzzle), result) {
+    (_, :clash) => true
     (:contradiction(id, fault), :contradiction(named, given, _, _)) =>
       named == id and given == fault
     (:contradiction(_, _), _) | (_, :contradiction(_, _, _, _)) => false
@@ -132,14 +133,13 @@ pub fn check(puzzle: Puzzle) -> Verdict {
   // A picture is one way for the work to end, which is why marks that it keeps always pass.
   proof pictures_are_ends(puzzle)
   advice = advise(puzzle)
-  if advice is :contradiction(id, fault) {
-    proof work.ends_have_what_follows(puzzle, id)
-    settled = settle(puzzle) else return :contradiction(id, fault, [], [])
-    return :contradiction(id, fault, wrong_marks(puzzle, id, settled), mistakes(puzzle, settled))
-  }
-
   settled = settle(puzzle) else return :clash
   in_grid = mistakes(puzzle, settled)
+  if advice is :contradiction(id, fault) {
+    proof work.ends_have_what_follows(puzzle, id)
+    return :contradiction(id, fault, wrong_marks(puzzle, id, settled), in_grid)
+  }
+
   if in_grid.first() is some(topmost) {
     in_row = wrong_marks(puzzle, LineId { axis: :row, index: topmost.row }, settled)
     prove in_row.has(Reveal { at: topmost.column, value: topmost.value })

@@ -109,7 +109,7 @@ test "a check lists the topmost row's wrong marks, and counts the grid's" {
     == concat([[5, 0, 1, 2, 2], [0, 1], [3, 2], "This row has 2 wrong marks, of 3 in the grid."])
 }
 
-test "a check puts a contradiction first, and lists just that line's wrong marks" {
+test "a check puts a contradiction before wrong marks, and lists just that line's" {
   (marks, text) = ("... #x. ..#", "The clue asks for 3 cells, but your crosses leave 2.")
   expect ask(tee, marks, 128) == [1, 1, 1]
   expect ask(tee, marks, 129) == concat([[1, 1, 1, 2, 0], text])
@@ -138,10 +138,9 @@ test "a slip on a cell that isn't settled can be a dead end" {
     == concat([[0, 0, 0, 2, 3], [0, 2], [1, 2], [3, 2], one_is_shaded])
 }
 
-test "clues that clash are reported after a contradiction, and settle nothing" {
-  expect send(with_clues([[2], []], [[2], []], ".. .."), each(128, 129, 130)) == [7]
-  expect send(with_clues([[2], []], [[2], []], ".. #."), 130)
-    == concat([[1, 0, 1, 1, 0], "You've shaded 1 cell, but the clue asks for 0."])
+test "clues that clash are reported ahead of a contradiction" {
+  marks = each(".. ..", ".. #.")
+  expect send(with_clues([[2], []], [[2], []], marks), each(128, 129, 130, 131)) == [7]
 }
 
 test "a check doesn't blame a line of mine for a misprint, though an unchecked request does" {
@@ -157,9 +156,10 @@ test "clues clash if their totals differ, though no line shows it" {
   puzzle = with_clues([[1], [1], [1]], [[1], [1]], ".. .. ..")
   expect send(puzzle, 128) == [7] and send(puzzle, 0) == [3]
 
-  // But for the totals, the bottom row would be settled.
-  expect send(with_clues([[1], [1], [1], []], [[1], [1]], ".. .. .. #."), 130)
-    == concat([[1, 0, 3, 1, 0], "You've shaded 1 cell, but the clue asks for 0."])
+  // Each of these has a contradiction too.
+  detail: u8 = each(128, 129, 130, 131)
+  expect send(with_clues([[1], [1], [1]], [[1], [1]], "## .. .."), detail) == [7]
+  expect send(with_clues([[1], [1], [1], []], [[1], [1]], ".. .. .. #."), detail) == [7]
 }
 
 test "detail 131 lists the wrong marks of every row" {
@@ -183,7 +183,6 @@ test "detail 131 lists no mark on a cell that isn't settled" {
     == concat([[1, 1, 2, 1, 0, 2], [0, 2, 2], [1, 3, 1], text])
   expect ask("#x x#", "## ..", 131)
     == concat([[1, 0, 0, 1, 0, 0], "You've shaded 2 cells, but the clue asks for 1."])
-  expect send(with_clues([[2], []], [[2], []], ".. #."), 131) == concat([[1, 0, 1, 1, 0, 0], text])
 }
 
 test "for any other status, detail 131 gets the reply of 130" {
@@ -192,6 +191,7 @@ test "for any other status, detail 131 gets the reply of 130" {
   detail: u8 = each(130, 131)
   expect ask(tee, "... ... ...", detail) == concat([[0, 0, 0, 3, 3], [0, 1], [1, 1], [2, 1], text])
   expect ask(tee, "### .#. .#.", detail) == [2]
+  expect ask("#x x#", "#. .#", detail) == [2]
   expect ask("#x x#", ".. ..", detail) == [3]
   expect send(with_clues(rows, [[1, 1], [2], [1], [2]], "#... .... .... ...."), detail) == [6]
   expect send(with_clues([[2], []], [[2], []], ".. .."), detail) == [7]

@@ -308,13 +308,12 @@ fn along(id: LineId, slips: [Mistake]) -> List<Reveal> {
 }
 
 pub fn verdict_for(puzzle: Puzzle) -> Verdict {
+  slips = slips_in(puzzle) else return :clash
   advice = advice_for(puzzle)
   if advice is :contradiction(id, found) {
-    slips = slips_in(puzzle) else []
     return :contradiction(id, found, along(id, slips), slips)
   }
 
-  slips = slips_in(puzzle) else return :clash
   if slips.first() is some(Mistake { row, .. }) {
     return :wrong_marks(row, along(LineId { axis: :row, index: row }, slips), slips)
   }
