@@ -138,6 +138,27 @@ test "a slip on a cell that isn't settled can be a dead end" {
     == concat([[0, 0, 0, 2, 3], [0, 2], [1, 2], [3, 2], one_is_shaded])
 }
 
+test "a checked hint that may build on a slip says so, unless it's a nudge" {
+  rows: List<List<Length>> = [[1, 1], [2], [2], [2]]
+  puzzle = with_clues(rows, [[1], [1], [1, 1], [1, 1], [2]], "#.... ..... ..... .....")
+  step = concat([[0, 1, 0, 2, 3], [1, 2], [2, 2], [3, 2], one_is_shaded])
+  warning = " The check couldn't confirm 1 of your marks."
+  expect send(puzzle, 2) == step
+  expect send(puzzle, 128) == [0, 1, 0]
+  expect send(puzzle, each(130, 131)) == concat([step, warning])
+  expect send(puzzle, 129) == concat([[0, 1, 0, 2, 0], one_is_shaded, warning])
+}
+
+test "the warning counts the whole grid's shading and crosses, on cells that aren't settled" {
+  rows: List<List<Length>> = [[1, 1], [1, 1]]
+  columns: List<List<Length>> = [[1], [1], [], [2]]
+  text = "The clue has no runs, so there's nothing to shade in this column."
+  step = concat([[0, 1, 2, 1, 1], [0, 2], text])
+  expect send(with_clues(rows, columns, "...# ..x."), 130) == step
+  expect send(with_clues(rows, columns, "#x.# ..x."), 130)
+    == concat([step, " The check couldn't confirm 2 of your marks."])
+}
+
 test "clues that clash are reported ahead of a contradiction" {
   marks = each(".. ..", ".. #.")
   expect send(with_clues([[2], []], [[2], []], marks), each(128, 129, 130, 131)) == [7]
