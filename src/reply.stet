@@ -3,7 +3,7 @@
 import ./advice { Advice, advise }
 import ./check { Corrections, Mistake, Mistakes, Verdict, check }
 import ./fault { Fault }
-import ./puzzle { LineId }
+import ./puzzle { LineId, Puzzle }
 import ./request { Detail, Refusal, Request }
 import ./step { Reveal }
 import ./technique { Technique }
@@ -70,6 +70,15 @@ pub fn to(datagram: [u8]) -> List<u8>? uses nothing {
     encode_verdict(id, check(asked.puzzle), asked.detail, datagram.size)
   } else {
     encode(id, advise(asked.puzzle), asked.detail)
+  }
+}
+
+// A player can trust a checked hint that has no warning, whatever they've marked.
+pub proof fn checked_hints_are_right_or_warn(datagram: [u8], sent: Request, picture: Puzzle) {
+  require request.spells(datagram, sent), sent.is_checked, sent.detail is not :nudge
+  require sent.puzzle.unmarked().has_picture(picture)
+  claim if to(datagram) is some(bytes) and bytes[9] == 0 {
+    bytes.ends_with(" of your marks.") or agrees_with_picture(bytes, picture)
   }
 }
 
@@ -273,6 +282,17 @@ spec fn lists_cells(bytes: [u8], offset: Size, reveals: [Reveal]) -> Bool {
       bytes[offset + 1 + 2 * index] == cell.at
         and bytes[offset + 2 + 2 * index] == if cell.value is :shaded { 1 } else { 2 }
     }
+}
+
+// Each cell that the hint reveals has that value in the picture.
+spec fn agrees_with_picture(bytes: [u8], picture: Puzzle) -> Bool {
+  bytes.size >= 14 and bytes.size >= 14 + 2 * bytes[13] and every index in 0..bytes[13] {
+    (at, value) = (bytes[14 + 2 * index], bytes[15 + 2 * index])
+    (row, column) = if bytes[10] == 0 { (bytes[11], at) } else { (at, bytes[11]) }
+    row < picture.row_clues.size
+      and column < picture.column_clues.size
+      and value == if picture.marks[row][column] is :shaded { 1 } else { 2 }
+  }
 }
 
 // The reply lists the first of the mistakes, and leaves one out only if it has no room for another.

@@ -159,6 +159,29 @@ test "the warning counts the whole grid's shading and crosses, on cells that are
     == concat([step, " The check couldn't confirm 2 of your marks."])
 }
 
+test "a checked hint with no warning is right in every picture" {
+  var rng = random.new(6), trusted = 0, misleading = 0
+  for _ in 0..3000 {
+    puzzle = model.random_puzzle(edit rng, 5)
+    reply = send(puzzle, 130)
+    if reply[0] != 0 { continue }
+
+    is_right = model.pictures(puzzle).all(picture => {
+      line = if reply[1] == 0 { picture[reply[2]] } else { picture.map(row => row[reply[2]]) }
+      reply[5..5 + 2 * Int(reply[4])].chunks(2).all(cell => line[cell[0]].code == cell[1])
+    })
+
+    if not reply.contains("The check couldn't confirm") {
+      expect is_right
+      trusted += 1
+    }
+
+    if not is_right { misleading += 1 }
+  }
+
+  expect trusted >= 500 and misleading >= 10
+}
+
 test "clues that clash are reported ahead of a contradiction" {
   marks = each(".. ..", ".. #.")
   expect send(with_clues([[2], []], [[2], []], marks), each(128, 129, 130, 131)) == [7]
