@@ -29,6 +29,8 @@
     its cell should have.
 12. Detail 131 changes no reply to details 0 to 2 or 128 to 130.
 13. If the clues clash, a check tells me so, whatever I've marked.
+14. If a checked hint reveals cells and has no warning, each of them has that value in every picture
+    that fits the clues.
 
 ## Other rules
 - Of equally easy hints, or of several contradictions, rows come before columns, and then the top or
@@ -44,7 +46,9 @@
   and a mark is *wrong* if its cell is settled the other way. Clues that clash settle nothing.
 - A check reports the first of these that it finds: clues that clash, a contradiction, the topmost
   row with a wrong mark, and a *dead end*, where working on the player's grid reaches a line that
-  can't be finished. If it finds none, the reply is the same as without a check.
+  can't be finished. If it finds none, the reply is the same as without a check, but for a warning.
+- A mark, shaded or crossed, is *unconfirmed* if its cell isn't settled. If the grid has any, the
+  English of a hint at details 129 to 131 ends with a warning that counts them.
 - A checked nudge says that some mark is wrong, but not in which row.
 - Only details 130 and 131 list wrong marks, and 130 only those of the line that it names. No other
   contradiction reveals a cell, since one line can't always tell which mark is wrong.

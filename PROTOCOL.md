@@ -69,8 +69,8 @@ The details 128, 129 and 130 are the three levels, with the marks checked first.
 To *work on* a grid is to mark every cell that some single line forces, again and again, until nothing
 changes or some line can't be finished. The clues *clash* if the rows' and the columns' totals differ,
 or if working on the unmarked grid reaches a line that can't be finished. Otherwise the cells that
-this marks are *settled*. A mark is *wrong* if its cell is settled the other way. Clues that clash
-settle nothing.
+this marks are *settled*. A mark is *wrong* if its cell is settled the other way, and
+*unconfirmed* if its cell isn't settled. Clues that clash settle nothing.
 
 A checked request gets the first of these that applies.
 
@@ -80,10 +80,14 @@ A checked request gets the first of these that applies.
 | A line contradicts its clue | 1 | As without a check. At 130 it also lists that line's wrong marks |
 | Some mark is wrong | 5 | At 129, the topmost row that has one. At 130 it also lists that row's wrong marks |
 | Working on the player's grid reaches a line that can't be finished | 6 | |
-| Otherwise | 0, 2 or 3 | As without a check |
+| Otherwise | 0, 2 or 3 | As without a check, but a hint may gain a warning |
 
 Wrong marks are listed as a hint's cells are, in order along the line, each with the value that it
 should have. The English for status 5 is like "This row has 2 wrong marks, of 3 in the grid."
+
+If the whole grid has N unconfirmed marks, shaded or crossed, and N is at least 1, a hint's English
+gains a space and a last sentence: "The check couldn't confirm N of your marks." The step is the
+same. A nudge has no English and so no warning, and no other status has one.
 
 ## All the mistakes at once
 

@@ -23,7 +23,7 @@ pub type Verdict =
   | contradiction(LineId, Fault, in_line: Corrections, in_grid: Mistakes)
   | wrong_marks(row: Position, in_row: Corrections, in_grid: Mistakes)
   | dead_end
-  | passed(Advice)
+  | passed(Advice, unconfirmed: Size)
 
 spec fn totals_agree(puzzle: Puzzle) -> Bool {
   puzzle.row_clues.sum(clue => clue.sum()) == puzzle.column_clues.sum(clue => clue.sum())
@@ -44,7 +44,7 @@ spec fn is_fair(verdict: Verdict, puzzle: Puzzle, picture: Puzzle) -> Bool {
     :wrong_marks(index, wrong, in_grid) => not wrong.is_empty()
       and are_wrong(wrong, LineId { axis: :row, index }, puzzle, picture)
       and are_mistakes(in_grid, puzzle, picture)
-    :dead_end | :passed(_) => true
+    :dead_end | :passed(_, _) => true
   }
 }
 
@@ -97,18 +97,18 @@ pub fn check(puzzle: Puzzle) -> Verdict {
   // Clues that clash are always reported, whatever is marked.
   claim (result is :clash) == clues_clash(puzzle)
 
-  // A contradiction comes next, and a check that passes changes nothing.
+  // A contradiction comes next, and a check that passes doesn't change the advice.
   claim match (advise(puzzle), result) {
     (_, :clash) => true
     (:contradiction(id, fault), :contradiction(named, given, _, _)) =>
       named == id and given == fault
     (:contradiction(_, _), _) | (_, :contradiction(_, _, _, _)) => false
-    (advice, :passed(given)) => given == advice
+    (advice, :passed(given, _)) => given == advice
     else => true
   }
 
-  claim (result is :passed(_)) == can_go_on(puzzle)
-  claim if advise(puzzle) is :solved { result is :passed(_) } by { solved_can_go_on(puzzle) }
+  claim (result is :passed(_, _)) == can_go_on(puzzle)
+  claim if advise(puzzle) is :solved { result is :passed(_, _) } by { solved_can_go_on(puzzle) }
 
   // It never blames the clues or a mark that some picture bears out.
   claim every picture: Puzzle {
@@ -116,7 +116,7 @@ pub fn check(puzzle: Puzzle) -> Verdict {
   }
 
   claim every picture: Puzzle {
-    if puzzle.has_picture(picture) { result is :passed(_) }
+    if puzzle.has_picture(picture) { result is :passed(_, _) }
   }
 
   // The grid's list has each wrong mark once, and nothing else.
@@ -126,8 +126,19 @@ pub fn check(puzzle: Puzzle) -> Verdict {
   }
 
   // If the clues give the whole picture a line at a time, only marks that it has can pass.
-  claim if result is :passed(_) and work.on(puzzle.unmarked()) is some(answer) {
+  claim if result is :passed(_, _) and work.on(puzzle.unmarked()) is some(answer) {
     if answer.marks.all(row => not row.has(:unknown)) { answer.extends(puzzle) }
+  }
+
+  // No mark is unconfirmed exactly when the settled cells bear them all out.
+  claim if result is :passed(_, unconfirmed) {
+    work.on(puzzle.unmarked()) is some(settled) and (unconfirmed == 0) == settled.extends(puzzle)
+  }
+
+  claim every picture: Puzzle {
+    if result is :passed(_, 0) and puzzle.unmarked().has_picture(picture) {
+      picture.extends(puzzle)
+    }
   }
 
   // A picture is one way for the work to end, which is why marks that it keeps always pass.
@@ -149,7 +160,7 @@ pub fn check(puzzle: Puzzle) -> Verdict {
   // Working on the player's grid would mark the settled cells again, so it starts with them.
   worked = work.on(puzzle.filled_in_from(settled))
   prove if worked is some(end) { is_end_for(end, puzzle) and end.extends(settled) }
-  if worked is none { :dead_end } else { :passed(advice) }
+  if worked is none { :dead_end } else { :passed(advice, count_unconfirmed(puzzle, settled)) }
 }
 
 // Whether `next` is the puzzle with some or all of the hint's cells marked, and nothing else.
@@ -167,9 +178,9 @@ spec fn takes_hint(next: Puzzle, puzzle: Puzzle, id: LineId, step: Step) -> Bool
 
 // A grid that passes still does after a hint, and so after any number of them, checked or not.
 pub proof fn hints_lead_to_no_mistake(puzzle: Puzzle, next: Puzzle, id: LineId, step: Step) {
-  require puzzle.clues_fit(), check(puzzle) is :passed(_)
+  require puzzle.clues_fit(), check(puzzle) is :passed(_, _)
   require advise(puzzle) == :hint(id, step), takes_hint(next, puzzle, id, step)
-  claim check(next) is :passed(_) and advise(next) is not :contradiction(_, _)
+  claim check(next) is :passed(_, _) and advise(next) is not :contradiction(_, _)
 
   prove every end: Puzzle {
     if is_end_for(end, puzzle) { is_end_for(end, next) }
@@ -258,4 +269,31 @@ fn mistakes(puzzle: Puzzle, settled: Puzzle) -> Mistakes {
   }
 
   found
+}
+
+// A mark is unconfirmed if its cell isn't settled, so that the check can't tell whether it's right.
+fn count_unconfirmed(puzzle: Puzzle, settled: Puzzle) -> Size {
+  proved require settled.row_clues == puzzle.row_clues, settled.column_clues == puzzle.column_clues
+  claim never panics
+  claim (result == 0) == every row, marks in puzzle.marks { are_settled(marks, settled.marks[row]) }
+
+  var count = 0
+  for row, marks in puzzle.marks {
+    invariant (count == 0)
+      == every done in 0..row { are_settled(puzzle.marks[done], settled.marks[done]) }
+
+    spec before = count
+    for column, mark in marks {
+      invariant count >= before
+        and (count == before) == are_settled(marks[..column], settled.marks[row])
+
+      if mark is not :unknown and settled.marks[row][column] is :unknown { count += 1 }
+    }
+  }
+
+  count
+}
+
+spec fn are_settled(marks: [Mark], settled: [Mark]) -> Bool {
+  every at, mark in marks { mark is :unknown or settled.get(at) != Mark.unknown }
 }

@@ -10,7 +10,7 @@ fn kind_of(verdict: Verdict) -> Str {
     :clash => "clash"
     :wrong_marks(_, _, _) => "wrong marks"
     :dead_end => "dead end"
-    :passed(_) => "passed"
+    :passed(_, _) => "passed"
   }
 }
 
@@ -62,7 +62,7 @@ test "a check never blames what some picture would allow" {
       :wrong_marks(index, wrong, _) =>
         expect_wrong(wrong, LineId { axis: :row, index }, puzzle, pictures)
       :dead_end => expect not pictures.any(picture => keeps(picture, puzzle.marks))
-      :passed(_) => {}
+      :passed(_, _) => {}
     }
 
     if verdict is :contradiction(_, _, _, in_grid) | :wrong_marks(_, _, in_grid) {
@@ -111,8 +111,8 @@ test "once a check has passed, following hints leads to no mistake of any kind" 
   var rng = random.new(4)
   for _ in 0..1000 {
     puzzle = model.random_puzzle(edit rng, 7)
-    if check(puzzle) is not :passed(_) { continue }
-    (_, last) = follow_hints(puzzle, grid => { expect check(grid) is :passed(_) })
+    if check(puzzle) is not :passed(_, _) { continue }
+    (_, last) = follow_hints(puzzle, grid => { expect check(grid) is :passed(_, _) })
     expect last is :solved | :stuck
   }
 }
@@ -121,7 +121,7 @@ test "a player who has only followed hints is never blamed, even if the clues ar
   var rng = random.new(5), led_astray = 0
   for _ in 0..1000 {
     puzzle = model.random_puzzle(edit rng, 7).unmarked()
-    (_, last) = follow_hints(puzzle, grid => { expect check(grid) is :clash | :passed(_) })
+    (_, last) = follow_hints(puzzle, grid => { expect check(grid) is :clash | :passed(_, _) })
     if last is :contradiction(_, _) { led_astray += 1 }
   }
 

@@ -1,7 +1,7 @@
 // Works out the datagram that answers a request.
 
 import ./advice { Advice, advise }
-import ./check { Corrections, Mistake, Mistakes, Verdict, check }
+import ./check { Corrections, Mistake, Mistakes, Verdict, check, pictures_bear_out }
 import ./fault { Fault }
 import ./puzzle { LineId, Puzzle }
 import ./request { Detail, Refusal, Request }
@@ -69,7 +69,7 @@ pub fn to(datagram: [u8]) -> List<u8>? uses nothing {
   if asked.is_checked {
     encode_verdict(id, check(asked.puzzle), asked.detail, datagram.size)
   } else {
-    encode(id, advise(asked.puzzle), asked.detail)
+    encode(id, advise(asked.puzzle), asked.detail, unconfirmed: 0)
   }
 }
 
@@ -80,15 +80,22 @@ pub proof fn checked_hints_are_right_or_warn(datagram: [u8], sent: Request, pict
   claim if to(datagram) is some(bytes) and bytes[9] == 0 {
     bytes.ends_with(" of your marks.") or agrees_with_picture(bytes, picture)
   }
+
+  if to(datagram) returns some(bytes)
+      and check(sent.puzzle) returns :passed(:hint(line, step), 0)
+      and advise(sent.puzzle) returns _ {
+    pictures_bear_out(step, line, sent.puzzle, picture)
+    prove agrees_with_picture(bytes, picture)
+  }
 }
 
-fn encode(id: u32, advice: Advice, detail: Detail) -> List<u8> {
+fn encode(id: u32, advice: Advice, detail: Detail, unconfirmed: Size) -> List<u8> {
   claim result.size <= request.min_size and has_header(result, id)
-  claim tells(result, advice, detail)
+  claim tells(result, advice, detail, unconfirmed)
 
   match advice {
     :hint(line, step) => {
-      text = wording.of_reason(step.reason, line.axis)
+      text = wording.of_hint(step.reason, line.axis, unconfirmed)
       header(id, :hint) + about_line(line, detail, step.technique.code, step.reveals, text)
     }
     :contradiction(line, fault) => contradiction(id, line, fault, [], detail)
@@ -122,7 +129,7 @@ fn encode_verdict(id: u32, verdict: Verdict, detail: Detail, room: Size) -> List
         }
     }
     :dead_end => header(id, :dead_end)
-    :passed(advice) => encode(id, advice, detail)
+    :passed(advice, unconfirmed) => encode(id, advice, detail, unconfirmed)
   }
 }
 
@@ -202,15 +209,15 @@ spec fn answers(bytes: [u8], asked: Request, room: Int) -> Bool {
     and if asked.is_checked {
       tells_verdict(bytes, check(asked.puzzle), asked.detail, room)
     } else {
-      tells(bytes, advise(asked.puzzle), asked.detail)
+      tells(bytes, advise(asked.puzzle), asked.detail, unconfirmed: 0)
     }
 }
 
 // What a device finds in a reply, at the offsets that the protocol gives.
-spec fn tells(bytes: [u8], advice: Advice, detail: Detail) -> Bool {
+spec fn tells(bytes: [u8], advice: Advice, detail: Detail, unconfirmed: Size) -> Bool {
   bytes.size >= 10 and match advice {
     :hint(line, step) => {
-      text = wording.of_reason(step.reason, line.axis)
+      text = wording.of_hint(step.reason, line.axis, unconfirmed)
       bytes[9] == 0
         and names_line(bytes, line)
         and gives_detail(bytes, detail, technique_code(step.technique), step.reveals, text)
@@ -251,7 +258,7 @@ spec fn tells_verdict(bytes: [u8], verdict: Verdict, detail: Detail, room: Int) 
         }
     }
     :dead_end => bytes[9] == 6 and bytes.size == 10
-    :passed(advice) => tells(bytes, advice, detail)
+    :passed(advice, unconfirmed) => tells(bytes, advice, detail, unconfirmed)
   }
 }
 

@@ -95,6 +95,8 @@ const tee = "### x#x x#x"
 const one_is_shaded =
   "The clue asks for 1 cell, and you've shaded that many. Nothing else can be shaded."
 
+const one_is_unconfirmed = " The check couldn't confirm 1 of your marks."
+
 test "a check reports a wrong mark that an unchecked hint builds on" {
   (marks, text) = ("... #.. ...", "This row has 1 wrong mark, of 1 in the grid.")
   expect ask(tee, marks, 128) == [5]
@@ -125,8 +127,9 @@ test "a check that finds nothing changes nothing" {
 expect ask(tee, "... ... ...", each(3, 127, 132, 255)) == [4, 3]
 
 test "of two pictures, neither is blamed" {
-  expect ask("#x x#", "#. ..", 130) == concat([[0, 0, 0, 2, 1], [1, 2], one_is_shaded])
-  expect ask("#x x#", ".# ..", 130) == concat([[0, 0, 0, 2, 1], [0, 2], one_is_shaded])
+  text = one_is_shaded + one_is_unconfirmed
+  expect ask("#x x#", "#. ..", 130) == concat([[0, 0, 0, 2, 1], [1, 2], text])
+  expect ask("#x x#", ".# ..", 130) == concat([[0, 0, 0, 2, 1], [0, 2], text])
   expect ask("#x x#", ".. ..", 130) == [3]
 }
 
@@ -135,18 +138,17 @@ test "a slip on a cell that isn't settled can be a dead end" {
   columns: List<List<Length>> = [[1, 1], [2], [1], [2]]
   expect send(with_clues(rows, columns, "#... .... .... ...."), each(128, 129, 130)) == [6]
   expect send(with_clues(rows, columns, "..#. .... .... ...."), 130)
-    == concat([[0, 0, 0, 2, 3], [0, 2], [1, 2], [3, 2], one_is_shaded])
+    == concat([[0, 0, 0, 2, 3], [0, 2], [1, 2], [3, 2], one_is_shaded, one_is_unconfirmed])
 }
 
 test "a checked hint that may build on a slip says so, unless it's a nudge" {
   rows: List<List<Length>> = [[1, 1], [2], [2], [2]]
   puzzle = with_clues(rows, [[1], [1], [1, 1], [1, 1], [2]], "#.... ..... ..... .....")
   step = concat([[0, 1, 0, 2, 3], [1, 2], [2, 2], [3, 2], one_is_shaded])
-  warning = " The check couldn't confirm 1 of your marks."
   expect send(puzzle, 2) == step
   expect send(puzzle, 128) == [0, 1, 0]
-  expect send(puzzle, each(130, 131)) == concat([step, warning])
-  expect send(puzzle, 129) == concat([[0, 1, 0, 2, 0], one_is_shaded, warning])
+  expect send(puzzle, each(130, 131)) == concat([step, one_is_unconfirmed])
+  expect send(puzzle, 129) == concat([[0, 1, 0, 2, 0], one_is_shaded, one_is_unconfirmed])
 }
 
 test "the warning counts the whole grid's shading and crosses, on cells that aren't settled" {
@@ -157,6 +159,18 @@ test "the warning counts the whole grid's shading and crosses, on cells that are
   expect send(with_clues(rows, columns, "...# ..x."), 130) == step
   expect send(with_clues(rows, columns, "#x.# ..x."), 130)
     == concat([step, " The check couldn't confirm 2 of your marks."])
+}
+
+test "a check that passes adds the tutor's count of unconfirmed marks to a hint's English alone" {
+  level: u8 = each(0, 1, 2)
+  var rng = random.new(7)
+  for _ in 0..1000 {
+    puzzle = model.random_puzzle(edit rng, 8)
+    :passed(advice, count) = tutor.verdict_for(puzzle) else continue
+    warns = advice is :hint(_, _) and level > 0 and count > 0
+    warning: Text = if warns { " The check couldn't confirm {count} of your marks." } else { "" }
+    expect send(puzzle, 128 + level) == concat([send(puzzle, level), warning])
+  }
 }
 
 test "a checked hint with no warning is right in every picture" {

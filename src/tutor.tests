@@ -280,12 +280,15 @@ pub fn worked_on(puzzle: Puzzle) -> Puzzle? {
   }
 }
 
-// Lists the wrong marks, or returns none if the clues clash.
-fn slips_in(puzzle: Puzzle) -> List<Mistake>? {
+// Returns none if the clues clash.
+fn settled_cells(puzzle: Puzzle) -> Puzzle? {
   if puzzle.row_clues.join([]).sum() != puzzle.column_clues.join([]).sum() { return none }
 
   unmarked = puzzle.marks.map(row => row.map(_ => Mark.unknown))
-  settled = try worked_on(Puzzle { ..puzzle, marks: unmarked })
+  worked_on(Puzzle { ..puzzle, marks: unmarked })
+}
+
+fn slips_in(puzzle: Puzzle, settled: Puzzle) -> List<Mistake> {
   var slips = List<Mistake>()
   for row, marks in puzzle.marks {
     for column, mark in marks {
@@ -308,8 +311,8 @@ fn along(id: LineId, slips: [Mistake]) -> List<Reveal> {
 }
 
 pub fn verdict_for(puzzle: Puzzle) -> Verdict {
-  slips = slips_in(puzzle) else return :clash
-  advice = advice_for(puzzle)
+  settled = settled_cells(puzzle) else return :clash
+  (advice, slips) = (advice_for(puzzle), slips_in(puzzle, settled))
   if advice is :contradiction(id, found) {
     return :contradiction(id, found, along(id, slips), slips)
   }
@@ -318,5 +321,11 @@ pub fn verdict_for(puzzle: Puzzle) -> Verdict {
     return :wrong_marks(row, along(LineId { axis: :row, index: row }, slips), slips)
   }
 
-  if worked_on(puzzle) is none { :dead_end } else { :passed(advice) }
+  if worked_on(puzzle) is none { return :dead_end }
+
+  // The unconfirmed marks are the ones that add something to the settled cells.
+  (marks, known) = (puzzle.marks.join([]), settled.marks.join([]))
+  merged =
+    List.filled_by(marks.size, at => if known[at] is :unknown { marks[at] } else { known[at] })
+  :passed(advice, known.count(mark => mark is :unknown) - merged.count(mark => mark is :unknown))
 }

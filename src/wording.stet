@@ -9,11 +9,19 @@ import ./technique { Reason }
 // This leaves room in a reply for a whole line of revealed cells.
 const max_text_size = 298
 
-// `axis` is the direction of the line that's being explained.
-pub fn of_reason(reason: Reason, axis: Axis) -> Text {
+// `axis` is the direction of the line that's being explained. `unconfirmed` is the number of marks
+// that a check couldn't confirm, and 0 if there was no check.
+pub fn of_hint(reason: Reason, axis: Axis, unconfirmed: Size) -> Text {
   claim result.size <= max_text_size
   claim result.is_ascii()
+  claim result.ends_with(" of your marks.") == (unconfirmed > 0)
 
+  text = of_reason(reason, axis)
+  if unconfirmed == 0 { return text }
+  "{text} The check couldn't confirm {unconfirmed} of your marks."
+}
+
+fn of_reason(reason: Reason, axis: Axis) -> Text {
   match reason {
     :empty_clue => "The clue has no runs, so there's nothing to shade in this {axis.name}."
     :all_shaded(total) =>

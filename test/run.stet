@@ -86,6 +86,25 @@ fn check_a_grid_of_wrong_marks(port: net.Port, padded_to: Int, listed: u16) {
   check_reply(send(port, datagram), 6, expected)
 }
 
+// Each line has one shaded cell, so nothing is settled. All but the last of the diagonal is shaded,
+// and every other cell is crossed.
+fn check_a_grid_of_unconfirmed_marks(port: net.Port) {
+  var puzzle = largest_puzzle([1], 0b10_10_10_10)
+  marks_at = puzzle.size - 100 * 25
+  for row in 0..99 {
+    puzzle[marks_at + 25 * row + row / 4] ^= 0b11_00_00_00 >> (2 * (row % 4))
+  }
+
+  puzzle[puzzle.size - 1] = 0b10_10_10_00
+  expected = concat([
+    [0, 0, 99, 3, 1, 99, 1],
+    "Only the 1st run (1) is left, and there's just room for it in column 100.",
+    " The check couldn't confirm 9999 of your marks.",
+  ])
+
+  check_reply(send(port, request(7, 131, 100, puzzle)), 7, expected)
+}
+
 // Checks cost the most at the density where pictures can only just be solved a line at a time.
 fn check_time_of_checks(port: net.Port, detail: u8, size: u8, density: F64, limit: Duration) {
   var rng = random.new(1)
@@ -127,6 +146,7 @@ fn main() {
   check_a_row_of_wrong_marks(port)
   check_a_grid_of_wrong_marks(port, padded_to: 2912, listed: 947)
   check_a_grid_of_wrong_marks(port, padded_to: 65_507, listed: 10_000)
+  check_a_grid_of_unconfirmed_marks(port)
   for detail in 130..=131 {
     check_time_of_checks(port, u8(detail), 30, 0.55, 50ms)
     check_time_of_checks(port, u8(detail), 100, 0.64, 2s)
