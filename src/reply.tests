@@ -90,6 +90,29 @@ test "a column's cells are named by their rows, and a row's by their columns" {
   expect ask("#x# x#x", "##. ...", 1).contains("The shading in columns 1 to 2")
 }
 
+test "the shortest run is that of a named part, which may include a run that's finished" {
+  columns: List<List<Length>> = [[1], [2], [1], [1], [2], [1], [1], [1]]
+  text = "The shortest run that belongs in columns 1 to 8 needs 2 cells, so none fits in column 8."
+  expect send(with_clues([[3, 2], [1, 2, 2]], columns, ".##x##x. .#x##x#."), 2)
+    == concat([[0, 0, 0, 8, 1], [7, 2], text])
+}
+
+test "that part leaves out the ends that are ticked off" {
+  rows: List<List<Length>> = [[1], [], [1], [1], [1], [2], [1]]
+  text = "The shortest run that belongs in rows 3 to 7 needs 3 cells, so none fits in row 3."
+  expect send(with_clues(rows, [[2, 1], [1, 3]], "x# xx .. #x x# ## .."), each(2, 130))
+    == concat([[0, 1, 1, 8, 1], [2, 2], text])
+}
+
+test "the longest run is that of a named part too" {
+  rows: List<List<Length>> = [[1, 3, 1], [1, 1, 2], [1, 2, 1, 1, 1]]
+  columns: List<List<Length>> = [[1], [2], [], [1], [1, 1], [1], [1, 1], [1], [1], [2], [2]]
+  text = "Joining up the shading in columns 7 to 9 would make a run of 3, but the longest that "
+    + "belongs in columns 1 to 11 is 2."
+  expect send(with_clues(rows, columns, "..xx#.#.x.. x#xxx.x.x## ..x##x#.#.."), 2)
+    == concat([[0, 0, 2, 10, 1], [7, 2], text])
+}
+
 const tee = "### x#x x#x"
 
 const one_is_shaded =
