@@ -1,7 +1,10 @@
-import ./device { line_of }
-import ./line { Length }
+import random
+import ./device { clue_of, line_of }
+import ./line { Length, Line, Mark }
+import ./model
 import ./solver
 import ./step
+import ./technique { Study, Technique }
 
 fn words(clue: [Length], drawing: Str, axis: Axis = :row) -> Text {
   line = line_of(clue, drawing)
@@ -45,6 +48,62 @@ test "an edge is named by the way to it" {
   expect words([3], "#.....", :column).contains("open above the shaded cell in row 1")
   expect words([3], ".....#", :column).contains("open below the shaded cell in row 6")
   expect words([4], "........#.").contains("(4) to the right of the shaded cell in column 9")
+}
+
+// To a player, a run is left until it's shaded and closed, wherever in the line it is.
+fn runs_left(line: Line) -> List<Length> {
+  var left = copy line.clue
+  for part in line.marks.split_where(mark => mark is :crossed) {
+    if part.is_empty() or part.has(:unknown) { continue }
+    left.remove(left.find(part.size) else panic("the line contradicts its clue"))
+  }
+
+  left
+}
+
+fn numbers_after(phrase: Str, text: Str) -> List<Int> {
+  rest = text.cut_text(phrase).1 else return []
+  rest.split_in(ascii_set_where(c => not c.is_digit())).filter_map(word => word.to_int())
+}
+
+// Returns the runs that a player would take the text to mean, if it speaks of some of them.
+fn runs_meant(text: Str, line: Line, solution: [Mark]) -> List<Length>? {
+  if text.contains("s left") { return runs_left(line) }
+  [first, last, ..] = numbers_after("that belongs in columns", text) else return none
+  clue_of(solution[first - 1..last])
+}
+
+fn is_true_of(runs: [Length], text: Str) -> Bool {
+  if numbers_after("Only the", text) is [_, length, ..] { return runs == [length] }
+  if numbers_after(" needs ", text) is [shortest, ..] { return runs.min() == shortest }
+  if numbers_after("the longest", text) is [.., longest] { return runs.max() == longest }
+
+  block = numbers_after("The shading in", text)
+  text.contains("as long as any run") and runs.max() == block[block.size - 1] - block[0] + 1
+}
+
+test "what the English says of the runs that are left, or that belong somewhere, is true of them" {
+  var rng = random.new(8), judged = Set<Technique>()
+  for _ in 0..5000 {
+    line = model.random_line(edit rng, rng.between(4, 14), 0.6)
+    if not line.marks.has(:unknown) { continue }
+
+    study = Study(line, solver.solve(line) else panic("the line contradicts its clue"))
+    solutions = model.solutions(line)
+    for at, mark in line.marks {
+      if mark is not :unknown { continue }
+      for technique in Technique.all {
+        text = of_reason((study.deduce(technique, at) else continue).reason, :row)
+        for solution in solutions {
+          runs = runs_meant(text, line, solution) else continue
+          if not is_true_of(runs, text) { panic("the runs are {runs}, but it says: {text}") }
+          judged.add(technique)
+        }
+      }
+    }
+  }
+
+  expect judged == Set.of<Technique>([:exact_fit, :longest_run, :small_gap, :keep_apart])
 }
 
 // Turns what's said of a row into what should be said of a column.
