@@ -112,7 +112,9 @@ sure of them all, pad the request with zeros to 512 bytes plus 3 for each marked
 ## Techniques, from the easiest
 
 Finished runs at a line's ends are ticked off first, once a cross has closed them. "The edge" and
-"the runs" then mean those of the part that's left. Below, `#` is shaded and `x` is a cross.
+"the runs" then mean those of the part that's left, which can still hold a finished run. The English
+of techniques 3, 6, 8 and 10 names that part, as in "columns 1 to 8". Below, `#` is shaded and `x` is
+a cross.
 
 | Code | Technique | Clue | Before | After |
 |-|-|-|-|-|

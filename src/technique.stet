@@ -34,9 +34,9 @@ pub type Reason =
   | edge_run(run: Run, side: Side, shaded: Position)
   | overlap(run: Run, open: Span, slack: Count)
   | longest_run(block: Span)
-  | small_gap(gap: Span, shortest_run: Length)
+  | small_gap(gap: Span, open: Span, shortest_run: Length)
   | near_edge(run: Run, side: Side, shaded: Position)
-  | keep_apart(joined: Span, longest_run: Length)
+  | keep_apart(joined: Span, open: Span, longest_run: Length)
   | squeezed_run(run: Run)
   | out_of_reach(after: Run?, before: Run?)
   | trial(cell: Position)
@@ -193,7 +193,7 @@ fn Study.small_gap(self, at: Position) -> Deduction? {
 
   shortest = try @open.lengths().min()
   gap = @spread(at, mark => mark is not :crossed)
-  if gap.size() < shortest { cross(:small_gap(gap, shortest)) } else { none }
+  if gap.size() < shortest { cross(:small_gap(gap, @open.span, shortest)) } else { none }
 }
 
 // If the outermost run can't fit outside a shaded cell, it covers that cell, and goes on at least
@@ -224,7 +224,7 @@ fn Study.keep_apart(self, at: Position) -> Deduction? {
   proof joining_needs_a_run(self, at, joined)
   is_between_blocks = joined.start < at < joined.end - 1
   if is_between_blocks and joined.size() > longest {
-    cross(:keep_apart(joined, longest))
+    cross(:keep_apart(joined, @open.span, longest))
   } else {
     none
   }

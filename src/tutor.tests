@@ -139,7 +139,7 @@ pub fn deductions(technique: Technique, line: Line) -> List<Deduction?> {
     }
     :small_gap => for gap in stretches(marks, [:unknown, :shaded]) {
       if lengths.min() is some(shortest) and gap.end - gap.start < shortest {
-        found.note(gap.start, gap.end, :blank, :small_gap(gap, shortest))
+        found.note(gap.start, gap.end, :blank, :small_gap(gap, open, shortest))
       }
     }
     :near_edge => if not blocks.is_empty() {
@@ -154,7 +154,7 @@ pub fn deductions(technique: Technique, line: Line) -> List<Deduction?> {
       if right.start == left.end + 1
           and lengths.max() is some(longest)
           and joined.end - joined.start > longest {
-        found.note(left.end, right.start, :blank, :keep_apart(joined, longest))
+        found.note(left.end, right.start, :blank, :keep_apart(joined, open, longest))
       }
     }
     :squeezed_run => {

@@ -42,14 +42,15 @@ fn of_reason(reason: Reason, axis: Axis) -> Text {
     :longest_run(block) =>
       "The shading in {span(block, axis)} is already as long as any run that's left, so it "
         + "can't grow at either end."
-    :small_gap(gap, shortest) =>
-      "The shortest run that's left needs {cells(shortest)}, so none fits in {span(gap, axis)}."
+    :small_gap(gap, open, shortest) =>
+      "The shortest run that belongs in {span(open, axis)} needs {cells(shortest)}, so none fits "
+        + "in {span(gap, axis)}."
     :near_edge(run, side, shaded) =>
       "There's no room for {name(run)} {toward(side, axis)} the shaded cell in "
         + "{cell(shaded, axis)}, so it covers that cell. Even from the edge, it reaches past it."
-    :keep_apart(joined, longest) =>
+    :keep_apart(joined, open, longest) =>
       "Joining up the shading in {span(joined, axis)} would make a run of {joined.size()}, but "
-        + "the longest that's left is {longest}."
+        + "the longest that belongs in {span(open, axis)} is {longest}."
     :squeezed_run(run) =>
       "Slide {name(run)} as far each way as your marks and the other runs allow, with every "
         + "shaded cell still in a run. Its first and last positions overlap."

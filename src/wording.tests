@@ -26,7 +26,7 @@ test "each reason quotes the numbers of its own line" {
   expect words([3], ".x......").ends_with("needs 3 cells, so none fits in column 1.")
   expect words([4], ".#........").contains("1st run (4) to the left of the shaded cell in column 2")
   expect words([2, 2], "...#.#...").contains("columns 4 to 6 would make a run of 3")
-  expect words([3, 2, 2], "###x...#.#...").ends_with("the longest that's left is 2.")
+  expect words([3, 2, 2], "###x...#.#...").ends_with("that belongs in columns 5 to 13 is 2.")
   expect words([4], "....#.#....").starts_with("Slide the 1st run (4)")
   expect words([2, 2], ".#.....#.").contains("between the 1st run (2) and the 2nd run (2)")
   expect words([3], "....#.....").contains("before the 1st run (3)")
