@@ -1,11 +1,7 @@
 # Notes
 
 ## Open questions
-- **What should detail 131 do when its list is too long for the request?** The ticket asks for every
-  wrong mark, but those can take 30,000 bytes, and rule 7 allows no reply to be longer than its
-  request. Rule 7 wins: the list stops at the last mark that fits, and a device that pads its request
-  gets them all. The reply has no field to say that it was cut short. The alternatives are to add
-  one, or to refuse such a request.
+None.
 
 ## Rules that must always hold
 1. A cell that's revealed to me follows from the clues and the marks that I sent.
@@ -54,7 +50,8 @@
   contradiction reveals a cell, since one line can't always tell which mark is wrong.
 - Detail 131 gets the reply of 130, except that a contradiction or wrong marks come with the whole
   grid's wrong marks, from the top row down and from left to right. If they'd make the reply longer
-  than the request, it lists the first ones, as many as fit. It has no unchecked form.
+  than the request, it lists the first ones, as many as fit, with no flag and no refusal. It has no
+  unchecked form.
 - A check takes under 50 ms for a 30 by 30 grid, and under two seconds for any.
 - A clue that's too long for its line is the publisher's mistake and not the player's, so the request
   is refused. So is a grid that's wider or taller than 100.
