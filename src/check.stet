@@ -282,11 +282,7 @@ fn count_unconfirmed(puzzle: Puzzle, settled: Puzzle) -> Size {
     invariant (count == 0)
       == every done in 0..row { are_settled(puzzle.marks[done], settled.marks[done]) }
 
-    spec before = count
     for column, mark in marks {
-      invariant count >= before
-        and (count == before) == are_settled(marks[..column], settled.marks[row])
-
       if mark is not :unknown and settled.marks[row][column] is :unknown { count += 1 }
     }
   }

@@ -1,11 +1,13 @@
 // Works out the datagram that answers a request.
 
+part proofs/reply
+
 import ./advice { Advice, advise }
-import ./check { Corrections, Mistake, Mistakes, Verdict, check, pictures_bear_out }
+import ./check { Corrections, Mistake, Mistakes, Verdict, check }
 import ./fault { Fault }
 import ./puzzle { LineId, Puzzle }
 import ./request { Detail, Refusal, Request }
-import ./step { Reveal }
+import ./step { Reveal, Step }
 import ./technique { Technique }
 import ./wording
 
@@ -82,10 +84,17 @@ pub proof fn checked_hints_are_right_or_warn(datagram: [u8], sent: Request, pict
   }
 
   if to(datagram) returns some(bytes)
-      and check(sent.puzzle) returns :passed(:hint(line, step), 0)
+      and check(sent.puzzle) returns :passed(:hint(line, step), unconfirmed)
       and advise(sent.puzzle) returns _ {
-    pictures_bear_out(step, line, sent.puzzle, picture)
-    prove agrees_with_picture(bytes, picture)
+    prove tells(bytes, :hint(line, step), sent.detail, unconfirmed)
+    if unconfirmed > 0 {
+      prove bytes.ends_with(" of your marks.")
+    } else if sent.detail is :explanation {
+      listed_cells_agree(bytes, line, [], picture)
+    } else {
+      pictures_bear_out(step, line, sent.puzzle, picture)
+      listed_cells_agree(bytes, line, step.reveals, picture)
+    }
   }
 }
 

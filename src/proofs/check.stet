@@ -69,11 +69,3 @@ proof fn picture_totals_agree(puzzle: Puzzle, picture: Puzzle) {
 
   counts_both_ways(picture.marks, width)
 }
-
-pub proof fn pictures_bear_out(step: Step, id: LineId, puzzle: Puzzle, picture: Puzzle) {
-  require puzzle.has_picture(picture), puzzle.has(id), step.follows_from(puzzle.line(id))
-  claim every cell in step.reveals { picture.line(id).marks.get(cell.at) == cell.value.mark }
-
-  pictures_are_ends(puzzle)
-  work.ends_have_what_follows(puzzle, id)
-}
