@@ -6,12 +6,21 @@ import ./puzzle { Puzzle }
 import ./tutor
 
 // Returns what follows the magic, the id and the version.
-fn send(puzzle: Puzzle, detail: u8, padded_to: Size = 512) -> List<u8> {
-  var datagram = pack(puzzle, detail)
-  datagram.grow_to(padded_to, 0)
+fn reply_to(datagram: [u8]) -> List<u8> {
   bytes = to(datagram) else panic("there was no reply")
   expect bytes[..9] == concat(["OGH!abcd", [1]])
   copy bytes[9..]
+}
+
+fn send(puzzle: Puzzle, detail: u8, padded_to: Size = 512) -> List<u8> {
+  var datagram = pack(puzzle, detail)
+  datagram.grow_to(padded_to, 0)
+  reply_to(datagram)
+}
+
+fn with_byte(take datagram: List<u8>, at: Size, byte: u8) -> List<u8> {
+  datagram[at] = byte
+  datagram
 }
 
 fn ask(picture: Str, marks: Str, detail: u8) -> List<u8> { send(puzzle_of(picture, marks), detail) }
@@ -351,4 +360,66 @@ test "wrong marks that no line shows are cut short too, and the English still co
   text = "This row has 1 wrong mark, of 222 in the grid."
   expect send(puzzle, 131) == concat([[5, 0, 0, 1], bytes_of(slips[..150]), text])
   expect send(puzzle, 131, padded_to: 1000) == concat([[5, 0, 0, 1], bytes_of(slips), text])
+}
+
+test "of two reasons to refuse, the version comes before the padding, and that before the detail" {
+  expect reply_to(concat(["OGH?abcd", [2, 0, 1, 1]])) == [4, 1]
+  expect reply_to(concat(["OGH?abcd", [1, 3, 1, 1]])) == [4, 2]
+  expect reply_to(concat(["OGH?abcd", [1, 132, 0, 0], List.filled(500, u8(0))])) == [4, 3]
+}
+
+test "a refusal comes before a clash" {
+  datagram = pack(with_clues([[1]], [[]], "."), 131)
+  expect reply_to(datagram) == [7]
+
+  // The only mark follows the header's 12 bytes and the clues' 3.
+  expect reply_to(with_byte(datagram, 15, 0b11_000000)) == [4, 6]
+  expect reply_to(with_byte(datagram, 511, 1)) == [4, 8]
+}
+
+test "a contradiction lists its wrong marks only at 130 and 131, each in its own way" {
+  text = "The clue asks for 1 cell, but your crosses leave 0."
+  expect ask("#", "x", each(0, 128)) == [1, 0, 0]
+  expect ask("#", "x", each(1, 2, 129)) == concat([[1, 0, 0, 2, 0], text])
+  expect ask("#", "x", 130) == concat([[1, 0, 0, 2, 1], [0, 1], text])
+  expect ask("#", "x", 131) == concat([[1, 0, 0, 2, 0, 1], [0, 0, 1], text])
+}
+
+test "the line that contradicts its clue may have no wrong mark, while another has one" {
+  puzzle = with_clues([[1, 1], [1, 1]], [[1], [1], [], [2]], "##.. ...x")
+  text = "The shading in columns 1 to 2 is 2 cells long, but the clue's longest run is 1."
+  expect send(puzzle, 130) == concat([[1, 0, 0, 3, 0], text])
+  expect send(puzzle, 131) == concat([[1, 0, 0, 3, 0, 1], [1, 3, 1], text])
+}
+
+test "a column may have wrong marks of both kinds" {
+  puzzle = with_clues([[1], [], [2], [1]], [[1, 1], [2]], "x. x. ## #.")
+  text = "The shading in rows 3 to 4 is 2 cells long, but the clue's longest run is 1."
+  expect send(puzzle, each(2, 129)) == concat([[1, 1, 0, 3, 0], text])
+  expect send(puzzle, 130) == concat([[1, 1, 0, 3, 2], [0, 1], [3, 2], text])
+  expect send(puzzle, 131) == concat([[1, 1, 0, 3, 0, 2], [0, 0, 1], [3, 0, 2], text])
+}
+
+test "a stuck puzzle gets no warning, though its marks are unconfirmed" {
+  puzzle = with_clues([[1], [1], [1]], [[1], [1], [1]], "#xx x.. x..")
+  expect send(puzzle, each(0, 1, 2, 128, 129, 130, 131)) == [3]
+}
+
+test "a step that both crosses and shades can have a warning" {
+  puzzle = with_clues([[1], [1], [1]], [[2], [1]], ".. .. #x")
+  text = "Nothing is still open below the shaded cell in row 3, so it's one end of the 1st run "
+    + "(2). Count the run off from there, and close it."
+  step = concat([[0, 1, 0, 5, 2], [0, 2], [1, 1], text])
+  expect send(puzzle, 2) == step
+  expect send(puzzle, each(130, 131))
+    == concat([step, " The check couldn't confirm 2 of your marks."])
+}
+
+test "clues may have no picture and yet not clash, so that either mark is a dead end" {
+  rows: List<List<Length>> = [[2], [1], [2], [1, 1]]
+  columns: List<List<Length>> = [[1], [1, 1], [2], [1, 1]]
+  detail: u8 = each(128, 129, 130, 131)
+  expect send(with_clues(rows, columns, ".... .... .... ...."), detail) == [3]
+  expect send(with_clues(rows, columns, "#... .... .... ...."), detail) == [6]
+  expect send(with_clues(rows, columns, "x... .... .... ...."), detail) == [6]
 }
