@@ -68,16 +68,17 @@ pub fn to(datagram: [u8]) -> List<u8>? uses nothing {
   id = try request.id_of(datagram)
   prove big_endian_bytes(id, 4) == datagram[4..8]
   asked = request.decode(datagram) catch refusal { return header(id, :refused) + [refusal.code] }
-  if asked.is_checked {
-    encode_verdict(id, check(asked.puzzle), asked.detail, datagram.size)
-  } else {
+  if asked.detail is :unchecked(_) {
     encode(id, advise(asked.puzzle), asked.detail, unconfirmed: 0)
+  } else {
+    encode_verdict(id, check(asked.puzzle), asked.detail, datagram.size)
   }
 }
 
 // A player can trust a checked hint that has no warning, whatever they've marked.
 pub proof fn checked_hints_are_right_or_warn(datagram: [u8], sent: Request, picture: Puzzle) {
-  require request.spells(datagram, sent), sent.is_checked, sent.detail is not :nudge
+  require request.spells(datagram, sent),
+    sent.detail is :checked(:explanation | :cells) | :all_mistakes
   require sent.puzzle.unmarked().has_picture(picture)
   claim if to(datagram) is some(bytes) and bytes[9] == 0 {
     bytes.ends_with(" of your marks.") or agrees_with_picture(bytes, picture)
@@ -89,7 +90,7 @@ pub proof fn checked_hints_are_right_or_warn(datagram: [u8], sent: Request, pict
     prove tells(bytes, :hint(line, step), sent.detail, unconfirmed)
     if unconfirmed > 0 {
       prove bytes.ends_with(" of your marks.")
-    } else if sent.detail is :explanation {
+    } else if sent.detail is :checked(:explanation) {
       listed_cells_agree(bytes, line, [], picture)
     } else {
       pictures_bear_out(step, line, sent.puzzle, picture)
@@ -115,7 +116,7 @@ fn encode(id: u32, advice: Advice, detail: Detail, unconfirmed: Size) -> List<u8
 
 // `room` is the request's size, which the reply mustn't exceed.
 fn encode_verdict(id: u32, verdict: Verdict, detail: Detail, room: Size) -> List<u8> {
-  proved require room >= request.min_size
+  proved require room >= request.min_size, detail is not :unchecked(_)
   claim result.size <= if detail is :all_mistakes { room } else { request.min_size }
   claim has_header(result, id) and tells_verdict(result, verdict, detail, room)
 
@@ -126,7 +127,7 @@ fn encode_verdict(id: u32, verdict: Verdict, detail: Detail, room: Size) -> List
     }
     :contradiction(line, fault, wrong, _) => contradiction(id, line, fault, wrong, detail)
     :clash => header(id, :clash)
-    :wrong_marks(_, _, _) if detail is :nudge => header(id, :wrong_marks)
+    :wrong_marks(_, _, _) if detail.level() is :nudge => header(id, :wrong_marks)
     :wrong_marks(index, wrong, in_grid) => {
       row = LineId { axis: :row, index }
       text = wording.of_wrong_marks(wrong.size, in_grid.size)
@@ -159,10 +160,10 @@ fn about_line(line: LineId, detail: Detail, code: u8, reveals: [Reveal], text: S
   var bytes: List<u8> = [line.axis.code, u8(line.index)]
 
   // A nudge leaves out even the technique, since most of them only ever shade or only ever cross.
-  if detail is :nudge { return bytes }
+  if detail.level() is :nudge { return bytes }
 
   bytes.push(code)
-  bytes.extend(if detail is :explanation { cell_list([]) } else { cell_list(reveals) })
+  bytes.extend(if detail.level() is :explanation { cell_list([]) } else { cell_list(reveals) })
   bytes.extend(text)
   bytes
 }
@@ -215,10 +216,10 @@ spec fn has_header(bytes: [u8], id: u32) -> Bool {
 
 spec fn answers(bytes: [u8], asked: Request, room: Int) -> Bool {
   asked.puzzle.clues_fit()
-    and if asked.is_checked {
-      tells_verdict(bytes, check(asked.puzzle), asked.detail, room)
-    } else {
+    and if asked.detail is :unchecked(_) {
       tells(bytes, advise(asked.puzzle), asked.detail, unconfirmed: 0)
+    } else {
+      tells_verdict(bytes, check(asked.puzzle), asked.detail, room)
     }
 }
 
@@ -255,7 +256,7 @@ spec fn tells_verdict(bytes: [u8], verdict: Verdict, detail: Detail, room: Int) 
         }
     }
     :clash => bytes[9] == 7 and bytes.size == 10
-    :wrong_marks(_, _, _) if detail is :nudge => bytes[9] == 5 and bytes.size == 10
+    :wrong_marks(_, _, _) if detail is :checked(:nudge) => bytes[9] == 5 and bytes.size == 10
     :wrong_marks(index, wrong, in_grid) => {
       text = wording.of_wrong_marks(wrong.size, in_grid.size)
       bytes[9] == 5
@@ -279,9 +280,9 @@ spec fn names_line(bytes: [u8], line: LineId) -> Bool {
 
 spec fn gives_detail(bytes: [u8], detail: Detail, code: u8, reveals: [Reveal], text: Str) -> Bool {
   match detail {
-    :nudge => bytes.size == 12
-    :explanation => explains(bytes, code, [], text)
-    :cells | :all_mistakes => explains(bytes, code, reveals, text)
+    :unchecked(:nudge) | :checked(:nudge) => bytes.size == 12
+    :unchecked(:explanation) | :checked(:explanation) => explains(bytes, code, [], text)
+    :unchecked(:cells) | :checked(:cells) | :all_mistakes => explains(bytes, code, reveals, text)
   }
 }
 

@@ -29,17 +29,31 @@ pub table Refusal | code: u8 {
 }
 
 // How much the player wants to be told.
-pub table Detail | code: u8 {
-  nudge          | 0
-  explanation    | 1
-  cells          | 2
-  all_mistakes   | 3  // Only a checked request can ask for this.
+pub type Level = nudge | explanation | cells
+
+// A level may come with a check of the marks. `all_mistakes` is a check at the fullest level, which
+// lists the wrong marks of the whole grid.
+pub type Detail = unchecked(Level) | checked(Level) | all_mistakes
+
+pub fn Detail.level(self) -> Level {
+  match self {
+    :unchecked(level) | :checked(level) => level
+    :all_mistakes => :cells
+  }
 }
 
-// Added to a detail's code, this asks for the marks to be checked first.
-const check_flag = 128
+table detail_of(code: u8) -> Detail? {
+  0    => :unchecked(:nudge)
+  1    => :unchecked(:explanation)
+  2    => :unchecked(:cells)
+  128  => :checked(:nudge)
+  129  => :checked(:explanation)
+  130  => :checked(:cells)
+  131  => :all_mistakes
+  else => none
+}
 
-pub data Request { detail: Detail, is_checked: Bool, puzzle: Puzzle }
+pub data Request { detail: Detail, puzzle: Puzzle }
 
 // A claim about every Request only covers the grids that one can hold. That has to be all that the
 // protocol allows.
@@ -68,11 +82,8 @@ pub fn decode(datagram: [u8]) -> Request fails Refusal {
   if next_byte(edit input) != version { fail :unknown_version }
   if datagram.size < min_size { fail :not_padded }
 
-  code = next_byte(edit input)
-  detail = Detail.all.first_where(each => each.code == code % check_flag) else fail :unknown_detail
-  is_checked = code >= check_flag
-  if detail is :all_mistakes and not is_checked { fail :unknown_detail }
-  Request { detail, is_checked, puzzle: read_puzzle(edit input) }
+  detail = detail_of(next_byte(edit input)) else fail :unknown_detail
+  Request { detail, puzzle: read_puzzle(edit input) }
 }
 
 fn read_puzzle(edit input: Cursor) -> Puzzle fails Refusal {
@@ -212,17 +223,23 @@ fn next_bytes(edit input: Cursor, count: Int) -> [u8] fails Refusal {
 pub spec fn spells(datagram: [u8], asked: Request) -> Bool {
   datagram.size >= 512
     and datagram[8] == 1
-    and datagram[9] == detail_code(asked.detail) + (if asked.is_checked { 128 } else { 0 })
-    and datagram[9] != 3
+    and datagram[9] == detail_code(asked.detail)
     and spells_puzzle(datagram[10..], asked.puzzle)
 }
 
 spec fn detail_code(detail: Detail) -> Int {
   match detail {
+    :unchecked(level) => level_code(level)
+    :checked(level) => 128 + level_code(level)
+    :all_mistakes => 131
+  }
+}
+
+spec fn level_code(level: Level) -> Int {
+  match level {
     :nudge => 0
     :explanation => 1
     :cells => 2
-    :all_mistakes => 3
   }
 }
 

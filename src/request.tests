@@ -13,11 +13,8 @@ test "a request is read field by field" {
   rows: List<u8> = [2, 2, 1, 1, 1]
   columns: List<u8> = [1, 2, 1, 1, 0, 0, 1, 1]
   marks: List<u8> = [0b01_00_10_00, 0b01_000000, 0b00_10_00_00, 0b10_000000]
-  expect decode(padded(header + rows + columns + marks)) == Request {
-    detail: :cells,
-    is_checked: false,
-    puzzle: puzzle_of("##xx# #xxxx", "#.x.# .x..x"),
-  }
+  expect decode(padded(header + rows + columns + marks))
+    == Request { detail: :unchecked(:cells), puzzle: puzzle_of("##xx# #xxxx", "#.x.# .x..x") }
 }
 
 test "a puzzle of any shape reads back as it was packed" {
@@ -26,18 +23,18 @@ test "a puzzle of any shape reads back as it was packed" {
   var rng = random.new(7)
   picture = List.filled_by(height, _ => List.filled_by(width, _ => Mark.all[rng.below(3)]))
   puzzle = Puzzle { ..new_puzzle(picture), marks: picture }
-  expect decode(pack(puzzle, 0)) == Request { detail: :nudge, is_checked: false, puzzle }
+  expect decode(pack(puzzle, 0)) == Request { detail: :unchecked(:nudge), puzzle }
 }
 
 test "adding 128 to a detail asks for a check, and changes nothing else" {
   (code, detail) = each(
-    (u8(128), Detail.nudge),
-    (u8(129), Detail.explanation),
-    (u8(130), Detail.cells),
+    (u8(128), Detail.checked(:nudge)),
+    (u8(129), Detail.checked(:explanation)),
+    (u8(130), Detail.checked(:cells)),
     (u8(131), Detail.all_mistakes),
   )
   puzzle = puzzle_of("#x", "#.")
-  expect decode(pack(puzzle, code)) == Request { detail, is_checked: true, puzzle }
+  expect decode(pack(puzzle, code)) == Request { detail, puzzle }
   expect decode(padded([1, code, 1, 1])[..511]) fails :not_padded
   expect decode(padded([1, code, 101, 1])) fails :bad_size
   expect decode(padded([1, code, 3, 1, 1, 4])) fails :bad_clue
