@@ -6,13 +6,10 @@ import ./advice { Advice, advise, is_solved }
 import ./fault { Fault }
 import ./line { Length, Line, Mark, Position, Value, allows, as_drawn, fits, max_size, runs_add_up }
 import ./puzzle { LineId, Puzzle }
-import ./step { Reveal, Step }
+import ./step { Step }
 import ./work { is_end_for }
 
-// A line's wrong marks, in order, each with the value that its cell should have.
-pub type Corrections = List<Reveal> where it.size <= max_size
-
-// A wrong mark anywhere in the grid, with the value that its cell should have.
+// A wrong mark, with the value that its cell should have.
 pub data Mistake { row: Position, column: Position, value: Value }
 
 // A grid's wrong marks, from the top row down, and from left to right.
@@ -20,8 +17,8 @@ pub type Mistakes = List<Mistake> where it.size <= max_size * max_size
 
 pub type Verdict =
   | clash
-  | contradiction(LineId, Fault, in_line: Corrections, in_grid: Mistakes)
-  | wrong_marks(row: Position, in_row: Corrections, in_grid: Mistakes)
+  | contradiction(LineId, Fault, Mistakes)
+  | wrong_marks(topmost_row: Position, Mistakes)
   | dead_end
   | passed(Advice, unconfirmed: Size)
 
@@ -36,52 +33,38 @@ spec fn can_go_on(puzzle: Puzzle) -> Bool {
 
 spec fn clues_clash(puzzle: Puzzle) -> Bool { not can_go_on(puzzle.unmarked()) }
 
+// The cell has the mistake's value in `right`, and the player has marked it the other way.
+spec fn corrects(right: Puzzle, mistake: Mistake, puzzle: Puzzle) -> Bool {
+  (correct, marked) = (mark_under(mistake, right), mark_under(mistake, puzzle))
+  match mistake.value {
+    :shaded => correct == Mark.shaded and marked == Mark.crossed
+    :blank => correct == Mark.crossed and marked == Mark.shaded
+  }
+}
+
+spec fn mark_under(mistake: Mistake, grid: Puzzle) -> Mark? {
+  (try grid.marks.get(mistake.row)).get(mistake.column)
+}
+
+// A mark is wrong if the settled cells correct it.
+spec fn is_wrong(mistake: Mistake, puzzle: Puzzle) -> Bool {
+  totals_agree(puzzle)
+    and work.on(puzzle.unmarked()) is some(settled)
+    and corrects(settled, mistake, puzzle)
+}
+
 spec fn is_fair(verdict: Verdict, puzzle: Puzzle, picture: Puzzle) -> Bool {
   match verdict {
-    :contradiction(id, _, wrong, in_grid) =>
-      are_wrong(wrong, id, puzzle, picture) and are_mistakes(in_grid, puzzle, picture)
     :clash => false
-    :wrong_marks(index, wrong, in_grid) => not wrong.is_empty()
-      and are_wrong(wrong, LineId { axis: :row, index }, puzzle, picture)
-      and are_mistakes(in_grid, puzzle, picture)
+    :contradiction(_, _, mistakes) | :wrong_marks(_, mistakes) => every mistake in mistakes {
+      corrects(picture, mistake, puzzle)
+    }
     :dead_end | :passed(_, _) => true
   }
 }
 
-spec fn are_wrong(wrong: [Reveal], id: LineId, puzzle: Puzzle, picture: Puzzle) -> Bool {
-  puzzle.has(id)
-    and picture.has(id)
-    and every cell in wrong { corrects(cell, puzzle.line(id), picture.line(id)) }
-}
-
-// The cell has this value in `right`, and the player has marked it the other way.
-spec fn corrects(cell: Reveal, line: Line, right: Line) -> Bool {
-  match cell.value {
-    :shaded => right.marks.get(cell.at) == Mark.shaded and line.marks.get(cell.at) == Mark.crossed
-    :blank => right.marks.get(cell.at) == Mark.crossed and line.marks.get(cell.at) == Mark.shaded
-  }
-}
-
-spec fn are_mistakes(listed: [Mistake], puzzle: Puzzle, picture: Puzzle) -> Bool {
-  every mistake in listed { is_mistake(mistake, puzzle, picture) }
-}
-
-// The same as `corrects`, for a cell of the whole grid.
-spec fn is_mistake(mistake: Mistake, puzzle: Puzzle, right: Puzzle) -> Bool {
-  id = LineId { axis: :row, index: mistake.row }
-  cell = Reveal { at: mistake.column, value: mistake.value }
-  puzzle.has(id) and right.has(id) and corrects(cell, puzzle.line(id), right.line(id))
-}
-
-// The cell is settled with this value, and the player has marked it the other way.
-spec fn is_wrong(mistake: Mistake, puzzle: Puzzle) -> Bool {
-  totals_agree(puzzle)
-    and work.on(puzzle.unmarked()) is some(settled)
-    and is_mistake(mistake, puzzle, settled)
-}
-
 // From the top row down, and from left to right, so that no cell comes twice.
-spec fn is_in_order(listed: [Mistake]) -> Bool {
+pub spec fn is_in_order(listed: [Mistake]) -> Bool {
   every index, later in listed {
     every earlier in listed[..index] {
       earlier.row < later.row or (earlier.row == later.row and earlier.column < later.column)
@@ -100,9 +83,8 @@ pub fn check(puzzle: Puzzle) -> Verdict {
   // A contradiction comes next, and a check that passes doesn't change the advice.
   claim match (advise(puzzle), result) {
     (_, :clash) => true
-    (:contradiction(id, fault), :contradiction(named, given, _, _)) =>
-      named == id and given == fault
-    (:contradiction(_, _), _) | (_, :contradiction(_, _, _, _)) => false
+    (:contradiction(id, fault), :contradiction(named, given, _)) => named == id and given == fault
+    (:contradiction(_, _), _) | (_, :contradiction(_, _, _)) => false
     (advice, :passed(given, _)) => given == advice
     else => true
   }
@@ -119,11 +101,14 @@ pub fn check(puzzle: Puzzle) -> Verdict {
     if puzzle.has_picture(picture) { result is :passed(_, _) }
   }
 
-  // The grid's list has each wrong mark once, and nothing else.
-  claim if result is :contradiction(_, _, _, in_grid) | :wrong_marks(_, _, in_grid) {
-    is_in_order(in_grid)
-      and every mistake: Mistake { in_grid.has(mistake) == is_wrong(mistake, puzzle) }
+  // The list has each wrong mark once, and nothing else.
+  claim if result is :contradiction(_, _, mistakes) | :wrong_marks(_, mistakes) {
+    is_in_order(mistakes)
+      and every mistake: Mistake { mistakes.has(mistake) == is_wrong(mistake, puzzle) }
   }
+
+  // The row that's named has the first of them.
+  claim if result is :wrong_marks(row, mistakes) { mistakes.first()?.row == row }
 
   // If the clues give the whole picture a line at a time, only marks that it has can pass.
   claim if result is :passed(_, _) and work.on(puzzle.unmarked()) is some(answer) {
@@ -145,17 +130,13 @@ pub fn check(puzzle: Puzzle) -> Verdict {
   proof pictures_are_ends(puzzle)
   advice = advise(puzzle)
   settled = settle(puzzle) else return :clash
-  in_grid = mistakes(puzzle, settled)
+  mistakes = find_mistakes(puzzle, settled)
   if advice is :contradiction(id, fault) {
     proof work.ends_have_what_follows(puzzle, id)
-    return :contradiction(id, fault, wrong_marks(puzzle, id, settled), in_grid)
+    return :contradiction(id, fault, mistakes)
   }
 
-  if in_grid.first() is some(topmost) {
-    in_row = wrong_marks(puzzle, LineId { axis: :row, index: topmost.row }, settled)
-    prove in_row.has(Reveal { at: topmost.column, value: topmost.value })
-    return :wrong_marks(topmost.row, in_row, in_grid)
-  }
+  if mistakes.first()?.row is some(row) { return :wrong_marks(row, mistakes) }
 
   // Working on the player's grid would mark the settled cells again, so it starts with them.
   worked = work.on(puzzle.filled_in_from(settled))
@@ -221,51 +202,30 @@ fn total(clues: [List<Length>]) -> Int {
   clues.sum(clue => clue.sum())
 }
 
-fn wrong_marks(puzzle: Puzzle, id: LineId, settled: Puzzle) -> Corrections {
-  proved require puzzle.has(id)
-  proved require settled.row_clues == puzzle.row_clues, settled.column_clues == puzzle.column_clues
-  claim never panics
-  claim every cell: Reveal {
-    result.has(cell) == corrects(cell, puzzle.line(id), settled.line(id))
-  }
-
-  claim every index, later in result {
-    every earlier in result[..index] { earlier.at < later.at }
-  }
-
-  claim every end: Puzzle {
-    if end.extends(settled) { are_wrong(result, id, puzzle, end) }
-  }
-
-  claim every end: Puzzle {
-    if end.extends(settled) and end.extends(puzzle) { result.is_empty() }
-  }
-
-  (line, right) = (puzzle.line(id), settled.line(id))
-  var wrong = List<Reveal>()
-  for at, mark in line.marks {
-    if right.marks[at].value() is some(value) and not allows(mark, value) {
-      wrong.push(Reveal { at, value })
-    }
-  }
-
-  wrong
-}
-
-fn mistakes(puzzle: Puzzle, settled: Puzzle) -> Mistakes {
+fn find_mistakes(puzzle: Puzzle, settled: Puzzle) -> Mistakes {
   proved require settled.row_clues == puzzle.row_clues, settled.column_clues == puzzle.column_clues
   claim never panics
   claim is_in_order(result)
-  claim every mistake: Mistake { result.has(mistake) == is_mistake(mistake, puzzle, settled) }
+  claim every mistake: Mistake { result.has(mistake) == corrects(settled, mistake, puzzle) }
 
   var found = List<Mistake>()
   for row in 0..puzzle.marks.size {
+    invariant found.size <= max_size * row
     invariant every mistake: Mistake {
-      found.has(mistake) == (mistake.row < row and is_mistake(mistake, puzzle, settled))
+      found.has(mistake) == (mistake.row < row and corrects(settled, mistake, puzzle))
     }
 
-    in_row = wrong_marks(puzzle, LineId { axis: :row, index: row }, settled)
-    found.append(in_row.map(cell => Mistake { row, column: cell.at, value: cell.value }))
+    for column, mark in puzzle.marks[row] {
+      invariant found.size <= max_size * row + column
+      invariant every mistake: Mistake {
+        is_done = mistake.row < row or (mistake.row == row and mistake.column < column)
+        found.has(mistake) == (is_done and corrects(settled, mistake, puzzle))
+      }
+
+      if settled.marks[row][column].value() is some(value) and not allows(mark, value) {
+        found.push(Mistake { row, column, value })
+      }
+    }
   }
 
   found

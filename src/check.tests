@@ -6,9 +6,13 @@ import ./tutor
 
 fn kind_of(verdict: Verdict) -> Str {
   match verdict {
-    :contradiction(_, _, wrong, _) => if wrong.is_empty() { "contradiction" } else { "with marks" }
+    :contradiction(id, _, mistakes) => if tutor.along(id, mistakes).is_empty() {
+      "contradiction"
+    } else {
+      "with marks"
+    }
     :clash => "clash"
-    :wrong_marks(_, _, _) => "wrong marks"
+    :wrong_marks(_, _) => "wrong marks"
     :dead_end => "dead end"
     :passed(_, _) => "passed"
   }
@@ -41,10 +45,9 @@ fn cell_of(id: LineId, at: Position) -> (Position, Position) {
   if id.axis is :row { (id.index, at) } else { (at, id.index) }
 }
 
-fn expect_wrong(wrong: [Reveal], id: LineId, puzzle: Puzzle, pictures: [List<List<Mark>>]) {
-  for cell in wrong {
-    (row, column) = cell_of(id, cell.at)
-    right: Mark = if cell.value is :shaded { :shaded } else { :crossed }
+fn expect_wrong(mistakes: [Mistake], puzzle: Puzzle, pictures: [List<List<Mark>>]) {
+  for Mistake { row, column, value } in mistakes {
+    right: Mark = if value is :shaded { :shaded } else { :crossed }
     expect puzzle.marks[row][column] is not :unknown and puzzle.marks[row][column] != right
     expect pictures.all(picture => picture[row][column] == right)
   }
@@ -55,21 +58,12 @@ test "a check never blames what some picture would allow" {
   for _ in 0..2000 {
     puzzle = model.random_puzzle(edit rng, 5)
     pictures = model.pictures(puzzle)
-    verdict = check(puzzle)
-    match verdict {
-      :contradiction(id, _, wrong, _) => expect_wrong(wrong, id, puzzle, pictures)
+    match check(puzzle) {
       :clash => expect pictures.is_empty()
-      :wrong_marks(index, wrong, _) =>
-        expect_wrong(wrong, LineId { axis: :row, index }, puzzle, pictures)
+      :contradiction(_, _, mistakes) | :wrong_marks(_, mistakes) =>
+        expect_wrong(mistakes, puzzle, pictures)
       :dead_end => expect not pictures.any(picture => keeps(picture, puzzle.marks))
       :passed(_, _) => {}
-    }
-
-    if verdict is :contradiction(_, _, _, in_grid) | :wrong_marks(_, _, in_grid) {
-      for mistake in in_grid {
-        cell = Reveal { at: mistake.column, value: mistake.value }
-        expect_wrong([cell], LineId { axis: :row, index: mistake.row }, puzzle, pictures)
-      }
     }
   }
 }
@@ -99,7 +93,11 @@ test "if hints alone solve a puzzle, a slip on any cell is caught at once" {
       for column, mark in marks {
         var puzzle = new_puzzle(picture)
         puzzle.marks[row][column] = if mark is :shaded { :crossed } else { :shaded }
-        expect check(puzzle) is :wrong_marks(_, [_], [_]) | :contradiction(_, _, [_], [_])
+        match check(puzzle) {
+          :wrong_marks(named, [_]) => expect named == row
+          :contradiction(id, _, [slip]) => expect tutor.along(id, [slip]).size == 1
+          else => panic("the slip wasn't caught")
+        }
       }
     }
   }

@@ -3,8 +3,9 @@
 part proofs/reply
 
 import ./advice { Advice, advise }
-import ./check { Corrections, Mistake, Mistakes, Verdict, check }
+import ./check { Mistake, Mistakes, Verdict, check, is_in_order }
 import ./fault { Fault }
+import ./line { Position, max_size }
 import ./puzzle { LineId, Puzzle }
 import ./request { Detail, Refusal, Request }
 import ./step { Reveal, Step }
@@ -117,19 +118,25 @@ fn encode(id: u32, advice: Advice, detail: Detail, unconfirmed: Size) -> List<u8
 // `room` is the request's size, which the reply mustn't exceed.
 fn encode_verdict(id: u32, verdict: Verdict, detail: Detail, room: Size) -> List<u8> {
   proved require room >= request.min_size, detail is not :unchecked(_)
+  proved require if verdict is :contradiction(_, _, mistakes) | :wrong_marks(_, mistakes) {
+    is_in_order(mistakes)
+  }
+
   claim result.size <= if detail is :all_mistakes { room } else { request.min_size }
   claim has_header(result, id) and tells_verdict(result, verdict, detail, room)
 
   match verdict {
-    :contradiction(line, fault, _, in_grid) if detail is :all_mistakes => {
+    :contradiction(line, fault, in_grid) if detail is :all_mistakes => {
       text = wording.of_fault(fault, line.axis)
       header(id, :contradiction) + about_grid(line, fault.code(), in_grid, text, room)
     }
-    :contradiction(line, fault, wrong, _) => contradiction(id, line, fault, wrong, detail)
+    :contradiction(line, fault, in_grid) =>
+      contradiction(id, line, fault, corrections(line, in_grid), detail)
     :clash => header(id, :clash)
-    :wrong_marks(_, _, _) if detail.level() is :nudge => header(id, :wrong_marks)
-    :wrong_marks(index, wrong, in_grid) => {
+    :wrong_marks(_, _) if detail.level() is :nudge => header(id, :wrong_marks)
+    :wrong_marks(index, in_grid) => {
       row = LineId { axis: :row, index }
+      wrong = corrections(row, in_grid)
       text = wording.of_wrong_marks(wrong.size, in_grid.size)
       header(id, :wrong_marks)
         + if detail is :all_mistakes {
@@ -143,15 +150,33 @@ fn encode_verdict(id: u32, verdict: Verdict, detail: Detail, room: Size) -> List
   }
 }
 
-fn contradiction(
-  id: u32,
-  line: LineId,
-  fault: Fault,
-  wrong: Corrections,
-  detail: Detail,
-) -> List<u8> {
+fn contradiction(id: u32, line: LineId, fault: Fault, wrong: [Reveal], detail: Detail) -> List<u8> {
+  proved require wrong.size <= max_size
+
   text = wording.of_fault(fault, line.axis)
   header(id, :contradiction) + about_line(line, detail, fault.code(), wrong, text)
+}
+
+// Picks out one line's wrong marks, which are sent as a hint's cells are.
+fn corrections(line: LineId, mistakes: Mistakes) -> List<Reveal> {
+  proved require is_in_order(mistakes)
+  claim never panics
+  claim result == cells_along(line, mistakes) and result.size <= max_size
+
+  var cells = List<Reveal>()
+  for done, Mistake { row, column, value } in mistakes {
+    invariant cells == cells_along(line, mistakes[..done])
+
+    // Each mark in the line is further along than the last, so there are no more marks than cells.
+    invariant cells.size <= max_size and every later in mistakes[done..] {
+      if position_in(line, later) is some(at) { cells.size <= at }
+    }
+
+    (index, at) = if line.axis is :row { (row, column) } else { (column, row) }
+    if index == line.index { cells.push(Reveal { at, value }) }
+  }
+
+  cells
 }
 
 fn about_line(line: LineId, detail: Detail, code: u8, reveals: [Reveal], text: Str) -> List<u8> {
@@ -245,7 +270,8 @@ spec fn tells(bytes: [u8], advice: Advice, detail: Detail, unconfirmed: Size) ->
 
 spec fn tells_verdict(bytes: [u8], verdict: Verdict, detail: Detail, room: Int) -> Bool {
   bytes.size >= 10 and match verdict {
-    :contradiction(line, fault, wrong, in_grid) => {
+    :contradiction(line, fault, in_grid) => {
+      wrong = cells_along(line, in_grid)
       text = wording.of_fault(fault, line.axis)
       bytes[9] == 1
         and names_line(bytes, line)
@@ -256,10 +282,12 @@ spec fn tells_verdict(bytes: [u8], verdict: Verdict, detail: Detail, room: Int) 
         }
     }
     :clash => bytes[9] == 7 and bytes.size == 10
-    :wrong_marks(_, _, _) if detail is :checked(:nudge) => bytes[9] == 5 and bytes.size == 10
-    :wrong_marks(index, wrong, in_grid) => {
+    :wrong_marks(_, _) if detail is :checked(:nudge) => bytes[9] == 5 and bytes.size == 10
+    :wrong_marks(index, in_grid) => {
+      wrong = cells_along(LineId { axis: :row, index }, in_grid)
       text = wording.of_wrong_marks(wrong.size, in_grid.size)
       bytes[9] == 5
+        and wrong.size <= 100
         and names_line(bytes, LineId { axis: :row, index })
         and if detail is :all_mistakes {
           shows_mistakes(bytes, u8(wrong.size), in_grid, text, room)
@@ -269,6 +297,18 @@ spec fn tells_verdict(bytes: [u8], verdict: Verdict, detail: Detail, room: Int) 
     }
     :dead_end => bytes[9] == 6 and bytes.size == 10
     :passed(advice, unconfirmed) => tells(bytes, advice, detail, unconfirmed)
+  }
+}
+
+// The mistakes that lie in the line, each with its position along it.
+spec fn cells_along(line: LineId, mistakes: [Mistake]) -> [Reveal] {
+  mistakes.filter_map(each => position_in(line, each).map(at => Reveal { at, value: each.value }))
+}
+
+spec fn position_in(line: LineId, mistake: Mistake) -> Position? {
+  match line.axis {
+    :row => if mistake.row == line.index { mistake.column } else { none }
+    :column => if mistake.column == line.index { mistake.row } else { none }
   }
 }
 

@@ -1,6 +1,6 @@
 import random
 import ./device { marks_of, new_puzzle, pack, puzzle_of, with_clues }
-import ./line { Length, Mark }
+import ./line { Length, Mark, Value }
 import ./model
 import ./puzzle { Puzzle }
 import ./tutor
@@ -150,6 +150,47 @@ test "a check puts a contradiction before wrong marks, and lists just that line'
   expect ask(tee, marks, 130) == concat([[1, 1, 1, 2, 1], [1, 1], text])
 }
 
+// Returns the cells that a reply lists.
+fn cells_in(reply: [u8]) -> List<Reveal> {
+  reply[5..5 + 2 * Int(reply[4])].chunks(2).map(cell => {
+    Reveal { at: cell[0], value: [Value.shaded, Value.blank][cell[1] - 1] }
+  })
+}
+
+test "detail 130 lists the tutor's wrong marks for the line that it names, and counts a row's" {
+  largest = each(5, 12)
+  var rng = random.new(1)
+  for _ in 0..1500 {
+    puzzle = model.random_puzzle(edit rng, largest)
+    reply = send(puzzle, 130)
+    match tutor.verdict_for(puzzle) {
+      :contradiction(line, _, mistakes) => expect cells_in(reply) == tutor.along(line, mistakes)
+      :wrong_marks(index, mistakes) => {
+        in_row = tutor.along(LineId { axis: :row, index }, mistakes)
+        expect cells_in(reply) == in_row and reply[3] == in_row.size
+      }
+      :clash | :dead_end | :passed(_, _) => {}
+    }
+  }
+}
+
+// Whether the picture has each of the reply's cells, in the line that the reply names.
+fn agrees(reply: [u8], picture: [List<Mark>]) -> Bool {
+  line = if reply[1] == 0 { picture[reply[2]] } else { picture.map(row => row[reply[2]]) }
+  cells_in(reply).all(cell => line[cell.at] == cell.value.mark)
+}
+
+test "detail 130 gives each wrong mark the value that it has in every picture" {
+  var rng = random.new(2)
+  for _ in 0..2000 {
+    puzzle = model.random_puzzle(edit rng, 5)
+    reply = send(puzzle, 130)
+    if reply[0] is 1 | 5 {
+      expect model.pictures(puzzle).all(picture => agrees(reply, picture))
+    }
+  }
+}
+
 test "a check that finds nothing changes nothing" {
   level: u8 = each(0, 1, 2)
   expect ask(tee, "... ... ...", 128 + level) == ask(tee, "... ... ...", level)
@@ -212,11 +253,7 @@ test "a checked hint with no warning is right in every picture" {
     reply = send(puzzle, 130)
     if reply[0] != 0 { continue }
 
-    is_right = model.pictures(puzzle).all(picture => {
-      line = if reply[1] == 0 { picture[reply[2]] } else { picture.map(row => row[reply[2]]) }
-      reply[5..5 + 2 * Int(reply[4])].chunks(2).all(cell => line[cell[0]].code == cell[1])
-    })
-
+    is_right = model.pictures(puzzle).all(picture => agrees(reply, picture))
     if not reply.contains("The check couldn't confirm") {
       expect is_right
       trusted += 1
@@ -307,7 +344,7 @@ test "detail 131 differs from 130 only in its list, which is the tutor's" {
   for _ in 0..1500 {
     puzzle = model.random_puzzle(edit rng, 8)
     expect send(puzzle, 131) == match tutor.verdict_for(puzzle) {
-      :contradiction(_, _, _, in_grid) | :wrong_marks(_, _, in_grid) => with_list(puzzle, in_grid)
+      :contradiction(_, _, mistakes) | :wrong_marks(_, mistakes) => with_list(puzzle, mistakes)
       else => send(puzzle, 130)
     }
   }

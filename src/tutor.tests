@@ -303,7 +303,8 @@ fn slips_in(puzzle: Puzzle, settled: Puzzle) -> List<Mistake> {
   slips
 }
 
-fn along(id: LineId, slips: [Mistake]) -> List<Reveal> {
+// Lists the slips that lie in one line.
+pub fn along(id: LineId, slips: [Mistake]) -> List<Reveal> {
   slips.filter_map((Mistake { row, column, value }) => {
     (index, at) = if id.axis is :row { (row, column) } else { (column, row) }
     if index == id.index { Reveal { at, value } } else { none }
@@ -313,14 +314,8 @@ fn along(id: LineId, slips: [Mistake]) -> List<Reveal> {
 pub fn verdict_for(puzzle: Puzzle) -> Verdict {
   settled = settled_cells(puzzle) else return :clash
   (advice, slips) = (advice_for(puzzle), slips_in(puzzle, settled))
-  if advice is :contradiction(id, found) {
-    return :contradiction(id, found, along(id, slips), slips)
-  }
-
-  if slips.first() is some(Mistake { row, .. }) {
-    return :wrong_marks(row, along(LineId { axis: :row, index: row }, slips), slips)
-  }
-
+  if advice is :contradiction(id, found) { return :contradiction(id, found, slips) }
+  if slips.first() is some(Mistake { row, .. }) { return :wrong_marks(row, slips) }
   if worked_on(puzzle) is none { return :dead_end }
 
   // The unconfirmed marks are the ones that add something to the settled cells.
