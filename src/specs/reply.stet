@@ -1,0 +1,210 @@
+// The claims' copy of PROTOCOL.md: what a device finds in a reply. It's kept apart from the
+// encoder, so that one slip can't change both.
+
+part of reply
+
+spec fn has_header(bytes: [u8], id: u32) -> Bool {
+  bytes.starts_with("OGH!".bytes + big_endian_bytes(id, 4) + [1])
+}
+
+spec fn answers(bytes: [u8], asked: Request, room: Int) -> Bool {
+  asked.puzzle.clues_fit()
+    and if asked.detail is :unchecked(_) {
+      tells(bytes, advise(asked.puzzle), asked.detail, unconfirmed: 0)
+    } else {
+      tells_verdict(bytes, check(asked.puzzle), asked.detail, room)
+    }
+}
+
+// What a device finds in a reply, at the offsets that the protocol gives.
+spec fn tells(bytes: [u8], advice: Advice, detail: Detail, unconfirmed: Size) -> Bool {
+  bytes.size >= 10 and match advice {
+    :hint(line, step) => {
+      text = wording.of_hint(step.reason, line.axis, unconfirmed)
+      bytes[9] == 0
+        and names_line(bytes, line)
+        and gives_detail(bytes, detail, technique_code(step.technique), step.reveals, text)
+    }
+    :contradiction(line, fault) => {
+      text = wording.of_fault(fault, line.axis)
+      bytes[9] == 1
+        and names_line(bytes, line)
+        and gives_detail(bytes, detail, fault_code(fault), [], text)
+    }
+    :solved => bytes[9] == 2 and bytes.size == 10
+    :stuck => bytes[9] == 3 and bytes.size == 10
+  }
+}
+
+spec fn tells_verdict(bytes: [u8], verdict: Verdict, detail: Detail, room: Int) -> Bool {
+  bytes.size >= 10 and match verdict {
+    :contradiction(line, fault, in_grid) => {
+      wrong = cells_along(line, in_grid)
+      text = wording.of_fault(fault, line.axis)
+      bytes[9] == 1
+        and names_line(bytes, line)
+        and if detail is :all_mistakes {
+          shows_mistakes(bytes, fault_code(fault), in_grid, text, room)
+        } else {
+          gives_detail(bytes, detail, fault_code(fault), wrong, text)
+        }
+    }
+    :clash => bytes[9] == 7 and bytes.size == 10
+    :wrong_marks(_, _) if detail is :checked(:nudge) => bytes[9] == 5 and bytes.size == 10
+    :wrong_marks(index, in_grid) => {
+      wrong = cells_along(LineId { axis: :row, index }, in_grid)
+      text = wording.of_wrong_marks(wrong.size, in_grid.size)
+      bytes[9] == 5
+        and wrong.size <= 100
+        and names_line(bytes, LineId { axis: :row, index })
+        and if detail is :all_mistakes {
+          shows_mistakes(bytes, u8(wrong.size), in_grid, text, room)
+        } else {
+          gives_detail(bytes, detail, u8(wrong.size), wrong, text)
+        }
+    }
+    :dead_end => bytes[9] == 6 and bytes.size == 10
+    :passed(advice, unconfirmed) => tells(bytes, advice, detail, unconfirmed)
+  }
+}
+
+// The mistakes that lie in the line, each with its position along it.
+spec fn cells_along(line: LineId, mistakes: [Mistake]) -> [Reveal] {
+  mistakes.filter_map(each => position_in(line, each).map(at => Reveal { at, value: each.value }))
+}
+
+spec fn position_in(line: LineId, mistake: Mistake) -> Position? {
+  match line.axis {
+    :row => if mistake.row == line.index { mistake.column } else { none }
+    :column => if mistake.column == line.index { mistake.row } else { none }
+  }
+}
+
+spec fn names_line(bytes: [u8], line: LineId) -> Bool {
+  bytes.size >= 12
+    and bytes[10] == (if line.axis is :row { 0 } else { 1 })
+    and bytes[11] == line.index
+}
+
+spec fn gives_detail(bytes: [u8], detail: Detail, code: u8, reveals: [Reveal], text: Str) -> Bool {
+  match detail {
+    :unchecked(:nudge) | :checked(:nudge) => bytes.size == 12
+    :unchecked(:explanation) | :checked(:explanation) => explains(bytes, code, [], text)
+    :unchecked(:cells) | :checked(:cells) | :all_mistakes => explains(bytes, code, reveals, text)
+  }
+}
+
+spec fn explains(bytes: [u8], code: u8, reveals: [Reveal], text: Str) -> Bool {
+  lists_cells(bytes, 13, reveals)
+    and bytes[12] == code
+    and bytes[14 + 2 * reveals.size..] == text.bytes
+}
+
+spec fn lists_cells(bytes: [u8], offset: Size, reveals: [Reveal]) -> Bool {
+  bytes.size > offset + 2 * reveals.size
+    and bytes[offset] == reveals.size
+    and every index, cell in reveals {
+      bytes[offset + 1 + 2 * index] == cell.at
+        and bytes[offset + 2 + 2 * index] == if cell.value is :shaded { 1 } else { 2 }
+    }
+}
+
+// The reply lists the first of the mistakes, and leaves one out only if it has no room for another.
+spec fn shows_mistakes(bytes: [u8], code: u8, mistakes: [Mistake], text: Str, room: Int) -> Bool {
+  if bytes.size < 15 { return false }
+
+  count = 256 * bytes[13] + bytes[14]
+  count <= mistakes.size
+    and (count == mistakes.size or bytes.size + 3 > room)
+    and lists_mistakes(bytes, 13, mistakes[..count])
+    and bytes[12] == code
+    and bytes[15 + 3 * count..] == text.bytes
+}
+
+spec fn lists_mistakes(bytes: [u8], offset: Size, mistakes: [Mistake]) -> Bool {
+  bytes.size >= offset + 2 + 3 * mistakes.size
+    and 256 * bytes[offset] + bytes[offset + 1] == mistakes.size
+    and every index, mistake in mistakes {
+      bytes[offset + 2 + 3 * index] == mistake.row
+        and bytes[offset + 3 + 3 * index] == mistake.column
+        and bytes[offset + 4 + 3 * index] == if mistake.value is :shaded { 1 } else { 2 }
+    }
+}
+
+// These repeat PROTOCOL.md's tables on purpose. Devices have the codes built in, so a change to the
+// server's own tables has to break a claim.
+
+spec fn technique_code(technique: Technique) -> u8 {
+  match technique {
+    :empty_clue => 1
+    :all_shaded => 2
+    :exact_fit => 3
+    :no_spare_cells => 4
+    :edge_run => 5
+    :overlap => 6
+    :longest_run => 7
+    :small_gap => 8
+    :near_edge => 9
+    :keep_apart => 10
+    :squeezed_run => 11
+    :out_of_reach => 12
+    :trial => 13
+  }
+}
+
+spec fn fault_code(fault: Fault) -> u8 {
+  match fault {
+    :too_many_shaded(_, _) => 1
+    :too_many_crosses(_, _) => 2
+    :block_too_long(_, _) => 3
+    :no_arrangement => 4
+  }
+}
+
+spec fn refusal_code(refusal: Refusal) -> u8 {
+  match refusal {
+    :unknown_version => 1
+    :not_padded => 2
+    :unknown_detail => 3
+    :bad_size => 4
+    :bad_clue => 5
+    :bad_mark => 6
+    :cut_short => 7
+    :bad_padding => 8
+  }
+}
+
+// Each cell that the hint reveals has that value in the picture.
+spec fn agrees_with_picture(bytes: [u8], picture: Puzzle) -> Bool {
+  bytes.size >= 14 and bytes.size >= 14 + 2 * bytes[13] and every index in 0..bytes[13] {
+    (at, value) = (bytes[14 + 2 * index], bytes[15 + 2 * index])
+    (row, column) = if bytes[10] == 0 { (bytes[11], at) } else { (at, bytes[11]) }
+    row < picture.row_clues.size
+      and column < picture.column_clues.size
+      and value == if picture.marks[row][column] is :shaded { 1 } else { 2 }
+  }
+}
+
+// A player can trust a checked hint that has no warning, whatever they've marked.
+pub proof fn checked_hints_are_right_or_warn(datagram: [u8], sent: Request, picture: Puzzle) {
+  require request.spells(datagram, sent),
+    sent.detail is :checked(:explanation | :cells) | :all_mistakes
+  require sent.puzzle.unmarked().has_picture(picture)
+  claim if to(datagram) is some(bytes) and bytes[9] == 0 {
+    bytes.ends_with(" of your marks.") or agrees_with_picture(bytes, picture)
+  }
+
+  if to(datagram) returns some(bytes)
+      and check(sent.puzzle) returns :passed(:hint(line, step), unconfirmed)
+      and advise(sent.puzzle) returns _ {
+    prove tells(bytes, :hint(line, step), sent.detail, unconfirmed)
+    if unconfirmed > 0 {
+      prove bytes.ends_with(" of your marks.")
+    } else if sent.detail is :checked(:explanation) {
+      listed_cells_agree(bytes, line, [], picture)
+    } else {
+      pictures_bear_out(step, line, sent.puzzle, picture)
+      listed_cells_agree(bytes, line, step.reveals, picture)
+    }
+  }
+}
