@@ -3,11 +3,11 @@
 part specs/reply, proofs/reply
 
 import ./advice { Advice, advise }
-import ./check { Mistake, Mistakes, Verdict, check, is_in_order }
+import ./check { Mistake, Mistakes, check, is_in_order }
 import ./fault { Fault }
 import ./line { Position, max_size }
 import ./puzzle { LineId, Puzzle }
-import ./request { Detail, Refusal, Request }
+import ./request { Detail, Level, Refusal, Request }
 import ./step { Reveal, Step }
 import ./technique { Technique }
 import ./wording
@@ -29,11 +29,16 @@ table Status    | code: u8 {
   clash         | 7
 }
 
-fn header(id: u32, status: Status) -> List<u8> {
-  var bytes = copy magic.bytes
-  bytes.put_be32(id)
-  bytes + [request.version, status.code]
-}
+// What there is to tell about a puzzle, with a case for each status but a refusal. Only a check
+// knows of mistakes or unconfirmed marks, so without one those are none.
+type Outcome =
+  | hint(LineId, Step, unconfirmed: Size?)
+  | contradiction(LineId, Fault, Mistakes?)
+  | solved
+  | stuck
+  | wrong_marks(topmost_row: Position, Mistakes)
+  | dead_end
+  | clash
 
 // Returns none for anything but a request. Two servers that refused each other's replies would
 // never stop.
@@ -45,11 +50,9 @@ pub fn to(datagram: [u8]) -> List<u8>? uses nothing {
   claim (result is not none) == (datagram.size >= 12 and datagram.starts_with("OGH?"))
   claim if result is some(bytes) { bytes.size <= datagram.size }
   claim if result is some(bytes) { bytes.starts_with("OGH!".bytes + datagram[4..8] + [1]) }
-  claim if result is some(bytes) and request.decode(datagram) returns asked {
-    answers(bytes, asked, datagram.size)
-  }
 
-  // Whatever puzzle a device packs, the reply is about that one.
+  // Whatever puzzle a device packs, the reply is about that one. `decode` accepts just the
+  // datagrams that spell a request, so this claim and the next cover every reply between them.
   claim every sent: Request {
     if result is some(bytes) and request.spells(datagram, sent) {
       answers(bytes, sent, datagram.size)
@@ -69,68 +72,100 @@ pub fn to(datagram: [u8]) -> List<u8>? uses nothing {
   id = try request.id_of(datagram)
   prove big_endian_bytes(id, 4) == datagram[4..8]
   asked = request.decode(datagram) catch refusal { return header(id, :refused) + [refusal.code] }
-  if asked.detail is :unchecked(_) {
-    encode(id, advise(asked.puzzle), asked.detail, unconfirmed: 0)
-  } else {
-    encode_verdict(id, check(asked.puzzle), asked.detail, datagram.size)
+  encode(id, outcome_of(asked), asked.detail, room: datagram.size)
+}
+
+fn outcome_of(asked: Request) -> Outcome {
+  proved require asked.puzzle.clues_fit()
+  claim never panics
+  claim terminates
+  claim result == due_outcome(asked) and has_mistakes_in_order(result)
+
+  if asked.detail is :unchecked(_) { return of_advice(advise(asked.puzzle), unconfirmed: none) }
+  match check(asked.puzzle) {
+    :clash => :clash
+    :contradiction(line, fault, mistakes) => :contradiction(line, fault, mistakes)
+    :wrong_marks(row, mistakes) => :wrong_marks(row, mistakes)
+    :dead_end => :dead_end
+    :passed(advice, unconfirmed) => of_advice(advice, unconfirmed)
   }
 }
 
-fn encode(id: u32, advice: Advice, detail: Detail, unconfirmed: Size) -> List<u8> {
-  claim result.size <= request.min_size and has_header(result, id)
-  claim tells(result, advice, detail, unconfirmed)
-
-  match advice {
-    :hint(line, step) => {
-      text = wording.of_hint(step.reason, line.axis, unconfirmed)
-      header(id, :hint) + about_line(line, detail, step.technique.code, step.reveals, text)
-    }
-    :contradiction(line, fault) => contradiction(id, line, fault, [], detail)
-    :solved => header(id, :solved)
-    :stuck => header(id, :stuck)
+fn of_advice(take advice: Advice, unconfirmed: Size?) -> Outcome {
+  match take advice {
+    :hint(line, step) => :hint(line, step, unconfirmed)
+    :contradiction(line, fault) => :contradiction(line, fault, none)
+    :solved => :solved
+    :stuck => :stuck
   }
 }
 
 // `room` is the request's size, which the reply mustn't exceed.
-fn encode_verdict(id: u32, verdict: Verdict, detail: Detail, room: Size) -> List<u8> {
-  proved require room >= request.min_size, detail is not :unchecked(_)
-  proved require if verdict is :contradiction(_, _, mistakes) | :wrong_marks(_, mistakes) {
-    is_in_order(mistakes)
-  }
-
+fn encode(id: u32, outcome: Outcome, detail: Detail, room: Size) -> List<u8> {
+  proved require room >= request.min_size, has_mistakes_in_order(outcome)
   claim result.size <= if detail is :all_mistakes { room } else { request.min_size }
-  claim has_header(result, id) and tells_verdict(result, verdict, detail, room)
+  claim has_header(result, id) and tells(result, outcome, detail, room)
 
-  match verdict {
-    :contradiction(line, fault, in_grid) if detail is :all_mistakes => {
-      text = wording.of_fault(fault, line.axis)
-      header(id, :contradiction) + about_grid(line, fault.code(), in_grid, text, room)
+  level = detail.level()
+  match outcome {
+    :hint(line, step, unconfirmed) => {
+      text = wording.of_hint(step.reason, line.axis, unconfirmed)
+      list = cell_list(step.reveals)
+      header(id, :hint) + about_line(line, level, step.technique.code, list, text)
     }
-    :contradiction(line, fault, in_grid) =>
-      contradiction(id, line, fault, corrections(line, in_grid), detail)
-    :clash => header(id, :clash)
-    :wrong_marks(_, _) if detail.level() is :nudge => header(id, :wrong_marks)
-    :wrong_marks(index, in_grid) => {
+    :contradiction(line, fault, mistakes) => {
+      text = wording.of_fault(fault, line.axis)
+      list = match mistakes {
+        some(found) => wrong_mark_list(found, line, detail, room - text.size)
+        none => cell_list([])
+      }
+
+      header(id, :contradiction) + about_line(line, level, fault.code(), list, text)
+    }
+    :solved => header(id, :solved)
+    :stuck => header(id, :stuck)
+    :wrong_marks(index, mistakes) => {
+      // A nudge doesn't even name the row.
+      if level is :nudge { return header(id, :wrong_marks) }
+
       row = LineId { axis: :row, index }
-      wrong = corrections(row, in_grid)
-      text = wording.of_wrong_marks(wrong.size, in_grid.size)
-      header(id, :wrong_marks)
-        + if detail is :all_mistakes {
-          about_grid(row, u8(wrong.size), in_grid, text, room)
-        } else {
-          about_line(row, detail, u8(wrong.size), wrong, text)
-        }
+      count = corrections(row, mistakes).size
+      text = wording.of_wrong_marks(count, mistakes.size)
+      list = wrong_mark_list(mistakes, row, detail, room - text.size)
+      header(id, :wrong_marks) + about_line(row, level, u8(count), list, text)
     }
     :dead_end => header(id, :dead_end)
-    :passed(advice, unconfirmed) => encode(id, advice, detail, unconfirmed)
+    :clash => header(id, :clash)
   }
 }
 
-fn contradiction(id: u32, line: LineId, fault: Fault, wrong: [Reveal], detail: Detail) -> List<u8> {
-  proved require wrong.size <= max_size
+fn header(id: u32, status: Status) -> List<u8> {
+  var bytes = copy magic.bytes
+  bytes.put_be32(id)
+  bytes + [request.version, status.code]
+}
 
-  text = wording.of_fault(fault, line.axis)
-  header(id, :contradiction) + about_line(line, detail, fault.code(), wrong, text)
+// Gives as much of what's known about the line as the level asks for.
+fn about_line(line: LineId, level: Level, code: u8, list: [u8], text: Str) -> List<u8> {
+  name: List<u8> = [line.axis.code, u8(line.index)]
+  match level {
+    // A nudge leaves out even the technique, since most of them only ever shade or only ever cross.
+    :nudge => name
+    :explanation => name + [code] + cell_list([]) + text.bytes
+    :cells => name + [code] + list + text.bytes
+  }
+}
+
+// Lists the line's wrong marks, or at detail 131 the whole grid's. `room` is what the request's
+// size leaves once the English has been counted.
+fn wrong_mark_list(mistakes: Mistakes, line: LineId, detail: Detail, room: Size) -> List<u8> {
+  proved require is_in_order(mistakes), room >= mistakes_offset
+
+  if detail is not :all_mistakes { return cell_list(corrections(line, mistakes)) }
+
+  // A reply that's longer than its request could amplify a flood, so the list stops at the last
+  // mark that fits. A device that wants more of it pads its request.
+  mistake_list(mistakes.first_items((room - mistakes_offset) / mistake_size))
 }
 
 // Picks out one line's wrong marks, which are sent as a hint's cells are.
@@ -155,20 +190,6 @@ fn corrections(line: LineId, mistakes: Mistakes) -> List<Reveal> {
   cells
 }
 
-fn about_line(line: LineId, detail: Detail, code: u8, reveals: [Reveal], text: Str) -> List<u8> {
-  proved require reveals.size <= 255
-
-  var bytes: List<u8> = [line.axis.code, u8(line.index)]
-
-  // A nudge leaves out even the technique, since most of them only ever shade or only ever cross.
-  if detail.level() is :nudge { return bytes }
-
-  bytes.push(code)
-  bytes.extend(if detail.level() is :explanation { cell_list([]) } else { cell_list(reveals) })
-  bytes.extend(text)
-  bytes
-}
-
 fn cell_list(reveals: [Reveal]) -> List<u8> {
   proved require reveals.size <= 255
   claim never panics
@@ -180,18 +201,6 @@ fn cell_list(reveals: [Reveal]) -> List<u8> {
     bytes.push(cell.value.code)
   }
 
-  bytes
-}
-
-// A reply that's longer than its request could amplify a flood, so the list stops at the last mark
-// that fits. A device that wants more of it pads its request.
-fn about_grid(line: LineId, code: u8, mistakes: Mistakes, text: Str, room: Size) -> List<u8> {
-  proved require mistakes_offset + text.size <= room
-
-  listed = mistakes.first_items((room - mistakes_offset - text.size) / mistake_size)
-  var bytes: List<u8> = [line.axis.code, u8(line.index), code]
-  bytes.extend(mistake_list(listed))
-  bytes.extend(text)
   bytes
 }
 

@@ -10,15 +10,17 @@ import ./technique { Reason }
 const max_text_size = 298
 
 // `axis` is the direction of the line that's being explained. `unconfirmed` is the number of marks
-// that a check couldn't confirm, and 0 if there was no check.
-pub fn of_hint(reason: Reason, axis: Axis, unconfirmed: Size) -> Text {
+// that a check couldn't confirm, and none if there was no check.
+pub fn of_hint(reason: Reason, axis: Axis, unconfirmed: Size?) -> Text {
   claim result.size <= max_text_size
   claim result.is_ascii()
-  claim result.ends_with(" of your marks.") == (unconfirmed > 0)
+  claim result.ends_with(" of your marks.") == (unconfirmed is some(count) and count > 0)
 
   text = of_reason(reason, axis)
-  if unconfirmed == 0 { return text }
-  "{text} The check couldn't confirm {unconfirmed} of your marks."
+  match unconfirmed {
+    some(count) if count > 0 => "{text} The check couldn't confirm {count} of your marks."
+    else => text
+  }
 }
 
 fn of_reason(reason: Reason, axis: Axis) -> Text {

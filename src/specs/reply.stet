@@ -8,63 +8,86 @@ spec fn has_header(bytes: [u8], id: u32) -> Bool {
 }
 
 spec fn answers(bytes: [u8], asked: Request, room: Int) -> Bool {
-  asked.puzzle.clues_fit()
-    and if asked.detail is :unchecked(_) {
-      tells(bytes, advise(asked.puzzle), asked.detail, unconfirmed: 0)
-    } else {
-      tells_verdict(bytes, check(asked.puzzle), asked.detail, room)
-    }
+  asked.puzzle.clues_fit() and tells(bytes, due_outcome(asked), asked.detail, room)
+}
+
+// A request is owed the advice, unless it asks for a check and that finds something first.
+spec fn due_outcome(asked: Request) -> Outcome {
+  require asked.puzzle.clues_fit()
+
+  verdict = if asked.detail is :unchecked(_) { none } else { check(asked.puzzle) }
+  (mistakes, unconfirmed): (Mistakes?, Size?) = match verdict {
+    none => (none, none)
+    some(:passed(_, count)) => (none, count)
+    some(:contradiction(_, _, found)) => (found, none)
+    some(:wrong_marks(row, found)) => return :wrong_marks(row, found)
+    some(:dead_end) => return :dead_end
+    some(:clash) => return :clash
+  }
+
+  match advise(asked.puzzle) {
+    :hint(line, step) => :hint(line, step, unconfirmed)
+    :contradiction(line, fault) => :contradiction(line, fault, mistakes)
+    :solved => :solved
+    :stuck => :stuck
+  }
+}
+
+spec fn has_mistakes_in_order(outcome: Outcome) -> Bool {
+  if outcome is :contradiction(_, _, some(mistakes)) | :wrong_marks(_, mistakes) {
+    is_in_order(mistakes)
+  }
 }
 
 // What a device finds in a reply, at the offsets that the protocol gives.
-spec fn tells(bytes: [u8], advice: Advice, detail: Detail, unconfirmed: Size) -> Bool {
-  bytes.size >= 10 and match advice {
-    :hint(line, step) => {
+spec fn tells(bytes: [u8], outcome: Outcome, detail: Detail, room: Int) -> Bool {
+  bytes.size >= 10 and match outcome {
+    :hint(line, step, unconfirmed) => {
       text = wording.of_hint(step.reason, line.axis, unconfirmed)
       bytes[9] == 0
         and names_line(bytes, line)
         and gives_detail(bytes, detail, technique_code(step.technique), step.reveals, text)
     }
-    :contradiction(line, fault) => {
+    :contradiction(line, fault, mistakes) => {
       text = wording.of_fault(fault, line.axis)
-      bytes[9] == 1
-        and names_line(bytes, line)
-        and gives_detail(bytes, detail, fault_code(fault), [], text)
+      bytes[9] == 1 and names_line(bytes, line) and match mistakes {
+        some(found) => gives_mistakes(bytes, detail, fault_code(fault), found, line, text, room)
+        none => gives_detail(bytes, detail, fault_code(fault), [], text)
+      }
     }
     :solved => bytes[9] == 2 and bytes.size == 10
     :stuck => bytes[9] == 3 and bytes.size == 10
-  }
-}
-
-spec fn tells_verdict(bytes: [u8], verdict: Verdict, detail: Detail, room: Int) -> Bool {
-  bytes.size >= 10 and match verdict {
-    :contradiction(line, fault, in_grid) => {
-      wrong = cells_along(line, in_grid)
-      text = wording.of_fault(fault, line.axis)
-      bytes[9] == 1
-        and names_line(bytes, line)
-        and if detail is :all_mistakes {
-          shows_mistakes(bytes, fault_code(fault), in_grid, text, room)
-        } else {
-          gives_detail(bytes, detail, fault_code(fault), wrong, text)
-        }
-    }
-    :clash => bytes[9] == 7 and bytes.size == 10
-    :wrong_marks(_, _) if detail is :checked(:nudge) => bytes[9] == 5 and bytes.size == 10
-    :wrong_marks(index, in_grid) => {
-      wrong = cells_along(LineId { axis: :row, index }, in_grid)
-      text = wording.of_wrong_marks(wrong.size, in_grid.size)
+    :wrong_marks(index, mistakes) => {
+      row = LineId { axis: :row, index }
+      count = cells_along(row, mistakes).size
       bytes[9] == 5
-        and wrong.size <= 100
-        and names_line(bytes, LineId { axis: :row, index })
-        and if detail is :all_mistakes {
-          shows_mistakes(bytes, u8(wrong.size), in_grid, text, room)
+        and if detail is :checked(:nudge) | :unchecked(:nudge) {
+          bytes.size == 10
         } else {
-          gives_detail(bytes, detail, u8(wrong.size), wrong, text)
+          names_line(bytes, row) and count <= 100 and {
+            text = wording.of_wrong_marks(count, mistakes.size)
+            gives_mistakes(bytes, detail, u8(count), mistakes, row, text, room)
+          }
         }
     }
     :dead_end => bytes[9] == 6 and bytes.size == 10
-    :passed(advice, unconfirmed) => tells(bytes, advice, detail, unconfirmed)
+    :clash => bytes[9] == 7 and bytes.size == 10
+  }
+}
+
+spec fn gives_mistakes(
+  bytes: [u8],
+  detail: Detail,
+  code: u8,
+  mistakes: [Mistake],
+  line: LineId,
+  text: Str,
+  room: Int,
+) -> Bool {
+  if detail is :all_mistakes {
+    shows_mistakes(bytes, code, mistakes, text, room)
+  } else {
+    gives_detail(bytes, detail, code, cells_along(line, mistakes), text)
   }
 }
 
@@ -197,7 +220,7 @@ pub proof fn checked_hints_are_right_or_warn(datagram: [u8], sent: Request, pict
   if to(datagram) returns some(bytes)
       and check(sent.puzzle) returns :passed(:hint(line, step), unconfirmed)
       and advise(sent.puzzle) returns _ {
-    prove tells(bytes, :hint(line, step), sent.detail, unconfirmed)
+    prove tells(bytes, :hint(line, step, unconfirmed), sent.detail, datagram.size)
     if unconfirmed > 0 {
       prove bytes.ends_with(" of your marks.")
     } else if sent.detail is :checked(:explanation) {
