@@ -1,6 +1,5 @@
 import ./device { puzzle_of }
-
-const tee = "### x#x x#x"
+import ./samples { tee }
 
 test "a contradiction in the last line comes before an easy hint in the first" {
   expect advise(puzzle_of(tee, "... ..# ..#"))

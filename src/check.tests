@@ -2,6 +2,7 @@ import random
 import ./device { new_puzzle }
 import ./line { Mark }
 import ./model
+import ./samples
 import ./tutor
 
 fn kind_of(verdict: Verdict) -> Str {
@@ -22,7 +23,7 @@ test "each verdict is the one that the tutor gives, and every kind has its turn"
   largest = each(5, 12)
   var rng = random.new(1), kinds = Set<Text>()
   for _ in 0..1500 {
-    puzzle = model.random_puzzle(edit rng, largest)
+    puzzle = samples.random_puzzle(edit rng, largest)
     verdict = check(puzzle)
     expect verdict == tutor.verdict_for(puzzle)
     kinds.add(kind_of(verdict))
@@ -56,7 +57,7 @@ fn expect_wrong(mistakes: [Mistake], puzzle: Puzzle, pictures: [List<List<Mark>>
 test "a check never blames what some picture would allow" {
   var rng = random.new(2)
   for _ in 0..2000 {
-    puzzle = model.random_puzzle(edit rng, 5)
+    puzzle = samples.random_puzzle(edit rng, 5)
     pictures = model.pictures(puzzle)
     match check(puzzle) {
       :clash => expect pictures.is_empty()
@@ -86,7 +87,7 @@ fn follow_hints(puzzle: Puzzle, on_move: fn(Puzzle)) -> (Puzzle, Advice) {
 test "if hints alone solve a puzzle, a slip on any cell is caught at once" {
   var rng = random.new(3), solved = 0
   for _ in 0..40 {
-    picture = List.filled_by(6, _ => List.filled_by(7, _ => Mark.all[1 + rng.below(2)]))
+    picture = samples.random_picture(edit rng, 7, 6, density: 0.5)
     if follow_hints(new_puzzle(picture), _ => {}).1 is not :solved { continue }
     solved += 1
     for row, marks in picture {
@@ -108,7 +109,7 @@ test "if hints alone solve a puzzle, a slip on any cell is caught at once" {
 test "once a check has passed, following hints leads to no mistake of any kind" {
   var rng = random.new(4)
   for _ in 0..1000 {
-    puzzle = model.random_puzzle(edit rng, 7)
+    puzzle = samples.random_puzzle(edit rng, 7)
     if check(puzzle) is not :passed(_, _) { continue }
     (_, last) = follow_hints(puzzle, grid => { expect check(grid) is :passed(_, _) })
     expect last is :solved | :stuck
@@ -118,7 +119,7 @@ test "once a check has passed, following hints leads to no mistake of any kind" 
 test "a player who has only followed hints is never blamed, even if the clues are misprinted" {
   var rng = random.new(5), led_astray = 0
   for _ in 0..1000 {
-    puzzle = model.random_puzzle(edit rng, 7).unmarked()
+    puzzle = samples.random_puzzle(edit rng, 7).unmarked()
     (_, last) = follow_hints(puzzle, grid => { expect check(grid) is :clash | :passed(_, _) })
     if last is :contradiction(_, _) { led_astray += 1 }
   }

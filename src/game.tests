@@ -4,17 +4,17 @@ import ./advice { advise }
 import ./device { new_puzzle }
 import ./line { Mark }
 import ./puzzle { Puzzle }
+import ./samples
 import ./solver
 import ./technique { Study, Technique }
 import ./tutor
 
-fn random_picture(edit rng: random.Rng) -> List<List<Mark>> {
+// Returns a picture of a size that a handheld would offer.
+fn handheld_picture(edit rng: random.Rng) -> List<List<Mark>> {
   width = rng.between(5, 16)
   height = rng.between(5, 16)
-  density = [0.3, 0.5, 0.7][rng.below(3)]
-  List.filled_by(height, _ => {
-    List.filled_by(width, _ => if rng.chance(density) { Mark.shaded } else { Mark.crossed })
-  })
+  density = samples.random_density(edit rng)
+  samples.random_picture(edit rng, width, height, density)
 }
 
 // Returns the techniques that it took, or none if the hints ran out before the puzzle was solved.
@@ -48,7 +48,9 @@ test "hints only ever lead to the picture, and every technique has its turn" {
 
   // It takes this many, since a grid seldom has nothing easier than a trial.
   for _ in 0..400 {
-    if play(random_picture(edit rng), (_, _) => {}) is some(techniques) { used.extend(techniques) }
+    if play(handheld_picture(edit rng), (_, _) => {}) is some(techniques) {
+      used.extend(techniques)
+    }
   }
 
   expect Technique.all.filter(technique => not used.has(technique)) == []
@@ -70,7 +72,7 @@ fn works_anywhere(technique: Technique, puzzle: Puzzle) -> Bool {
 test "each hint uses the first technique that works on any cell of the grid" {
   var rng = random.new(3)
   for _ in 0..15 {
-    _ = play(random_picture(edit rng), (puzzle, technique) => {
+    _ = play(handheld_picture(edit rng), (puzzle, technique) => {
       expect Technique.all.first_where(each => works_anywhere(each, puzzle)) == technique
     })
   }
@@ -79,7 +81,7 @@ test "each hint uses the first technique that works on any cell of the grid" {
 test "each hint of a game is the one that the tutor gives" {
   var rng = random.new(6)
   for _ in 0..30 {
-    _ = play(random_picture(edit rng), (puzzle, _) => {
+    _ = play(handheld_picture(edit rng), (puzzle, _) => {
       expect advise(puzzle) == tutor.advice_for(puzzle)
     })
   }
@@ -90,7 +92,7 @@ test "a player who marks cells in any order, and makes slips, gets the tutor's a
   slips = each(0, 1, 3)
   var rng = random.new(7)
   for _ in 0..40 {
-    picture = random_picture(edit rng)
+    picture = handheld_picture(edit rng)
     var marks = picture.map(row => row.map(mark => {
       if rng.chance(if mark is :shaded { shades } else { crosses }) { mark } else { Mark.unknown }
     }))

@@ -2,6 +2,7 @@ import random
 import ./device { marks_of, new_puzzle, pack, puzzle_of, with_clues }
 import ./line { Length, Mark, Value }
 import ./model
+import ./samples { tee }
 import ./puzzle { Puzzle }
 import ./tutor
 
@@ -122,8 +123,6 @@ test "the longest run is that of a named part too" {
     == concat([[0, 0, 2, 10, 1], [7, 2], text])
 }
 
-const tee = "### x#x x#x"
-
 const one_is_shaded =
   "The clue asks for 1 cell, and you've shaded that many. Nothing else can be shaded."
 
@@ -161,7 +160,7 @@ test "detail 130 lists the tutor's wrong marks for the line that it names, and c
   largest = each(5, 12)
   var rng = random.new(1)
   for _ in 0..1500 {
-    puzzle = model.random_puzzle(edit rng, largest)
+    puzzle = samples.random_puzzle(edit rng, largest)
     reply = send(puzzle, 130)
     match tutor.verdict_for(puzzle) {
       :contradiction(line, _, mistakes) => expect cells_in(reply) == tutor.along(line, mistakes)
@@ -183,7 +182,7 @@ fn agrees(reply: [u8], picture: [List<Mark>]) -> Bool {
 test "detail 130 gives each wrong mark the value that it has in every picture" {
   var rng = random.new(2)
   for _ in 0..2000 {
-    puzzle = model.random_puzzle(edit rng, 5)
+    puzzle = samples.random_puzzle(edit rng, 5)
     reply = send(puzzle, 130)
     if reply[0] is 1 | 5 {
       expect model.pictures(puzzle).all(picture => agrees(reply, picture))
@@ -238,7 +237,7 @@ test "a check that passes adds the tutor's count of unconfirmed marks to a hint'
   level: u8 = each(0, 1, 2)
   var rng = random.new(7)
   for _ in 0..1000 {
-    puzzle = model.random_puzzle(edit rng, 8)
+    puzzle = samples.random_puzzle(edit rng, 8)
     :passed(advice, count) = tutor.verdict_for(puzzle) else continue
     warns = advice is :hint(_, _) and level > 0 and count > 0
     warning: Text = if warns { " The check couldn't confirm {count} of your marks." } else { "" }
@@ -249,7 +248,7 @@ test "a check that passes adds the tutor's count of unconfirmed marks to a hint'
 test "a checked hint with no warning is right in every picture" {
   var rng = random.new(6), trusted = 0, misleading = 0
   for _ in 0..3000 {
-    puzzle = model.random_puzzle(edit rng, 5)
+    puzzle = samples.random_puzzle(edit rng, 5)
     reply = send(puzzle, 130)
     if reply[0] != 0 { continue }
 
@@ -342,7 +341,7 @@ fn with_list(puzzle: Puzzle, mistakes: [Mistake]) -> List<u8> {
 test "detail 131 differs from 130 only in its list, which is the tutor's" {
   var rng = random.new(5)
   for _ in 0..1500 {
-    puzzle = model.random_puzzle(edit rng, 8)
+    puzzle = samples.random_puzzle(edit rng, 8)
     expect send(puzzle, 131) == match tutor.verdict_for(puzzle) {
       :contradiction(_, _, mistakes) | :wrong_marks(_, mistakes) => with_list(puzzle, mistakes)
       else => send(puzzle, 130)

@@ -1,5 +1,6 @@
 import ./device { line_of }
 import ./model
+import ./samples
 
 fn known(clue: [Length], drawing: Str) -> Text? {
   (try solve(line_of(clue, drawing)))
@@ -23,7 +24,7 @@ test "the longest line is solved, though it has more arrangements than could be 
 }
 
 test "every short line agrees with the model" {
-  for line in model.every_line(each(1..=6)) {
+  for line in samples.every_line(each(1..=6)) {
     solutions = model.solutions(line)
     solved = solve(line)
     expect (solved is none) == solutions.is_empty()

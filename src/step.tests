@@ -1,7 +1,7 @@
 import random
 import ./device { line_of }
 import ./line { Length }
-import ./model
+import ./samples
 import ./tutor
 
 // Names the technique, and draws the cells that it reveals.
@@ -76,7 +76,7 @@ test "a run that's ticked off no longer counts as the shortest or the longest" {
 test "a line's step is the one that the tutor picks" {
   var rng = random.new(5)
   for _ in 0..2000 {
-    line = model.random_line(edit rng, rng.between(1, 16), 0.3)
+    line = samples.random_line(edit rng, rng.between(1, 16), 0.3)
     cells = solver.solve(line) else panic("the line contradicts its clue")
     expect easiest(line, cells) == tutor.easiest_step(line)
   }

@@ -1,6 +1,7 @@
 import random
 import ./device { clue_of }
 import ./model
+import ./samples
 import ./tutor
 
 // A step only reveals what the solver confirms, so this is what shows that the reasons are sound.
@@ -37,15 +38,13 @@ fn names_right_runs(reason: Reason, solution: [Mark], at: Position) -> Bool {
 }
 
 test "on every short line, each technique's own conclusions are true" {
-  for line in model.every_line(each(1..=6)) { expect_sound_reasons(line) }
+  for line in samples.every_line(each(1..=6)) { expect_sound_reasons(line) }
 }
 
 test "they're true on longer lines too" {
   var rng = random.new(2)
   for _ in 0..1000 {
-    picture = List.filled_by(rng.between(7, 13), _ => [Mark.shaded, Mark.crossed][rng.below(2)])
-    marks = picture.map(mark => if rng.chance(0.4) { mark } else { Mark.unknown })
-    expect_sound_reasons(Line { clue: clue_of(picture), marks })
+    expect_sound_reasons(samples.random_line(edit rng, rng.between(7, 13), 0.4, density: 0.5))
   }
 }
 
@@ -62,7 +61,7 @@ fn expect_tutors_deductions(line: Line) {
 }
 
 test "on every short line, each technique finds just the tutor's cells, for the tutor's reasons" {
-  for line in model.every_line(each(1..=7)) { expect_tutors_deductions(line) }
+  for line in samples.every_line(each(1..=7)) { expect_tutors_deductions(line) }
 }
 
 test "it does on longer lines too, up to the longest" {
@@ -70,6 +69,6 @@ test "it does on longer lines too, up to the longest" {
   (size, marked) = each((10, 0.3), (15, 0.3), (15, 0.6), (25, 0.6), (100, 0.9))
   var rng = random.new(4)
   for _ in 0..200 {
-    expect_tutors_deductions(model.random_line(edit rng, size, marked))
+    expect_tutors_deductions(samples.random_line(edit rng, size, marked))
   }
 }

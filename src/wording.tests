@@ -2,6 +2,7 @@ import random
 import ./device { clue_of, line_of }
 import ./line { Length, Line, Mark }
 import ./model
+import ./samples
 import ./solver
 import ./step
 import ./technique { Study, Technique }
@@ -85,7 +86,7 @@ fn is_true_of(runs: [Length], text: Str) -> Bool {
 test "what the English says of the runs that are left, or that belong somewhere, is true of them" {
   var rng = random.new(8), judged = Set<Technique>()
   for _ in 0..5000 {
-    line = model.random_line(edit rng, rng.between(4, 14), 0.6)
+    line = samples.random_line(edit rng, rng.between(4, 14), 0.6)
     if not line.marks.has(:unknown) { continue }
 
     study = Study(line, solver.solve(line) else panic("the line contradicts its clue"))

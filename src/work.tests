@@ -1,6 +1,6 @@
 import random
 import ./device { puzzle_of, with_clues }
-import ./model
+import ./samples
 import ./tutor
 
 test "a puzzle that can be solved a line at a time is filled in" {
@@ -19,7 +19,7 @@ test "a line that other lines have filled in still has to match its clue" {
 test "the work ends where the tutor's does, though it takes the lines in another order" {
   var rng = random.new(each(1..=3))
   for _ in 0..500 {
-    puzzle = model.random_puzzle(edit rng, 12)
+    puzzle = samples.random_puzzle(edit rng, 12)
     expect on(puzzle) == tutor.worked_on(puzzle)
   }
 }
