@@ -1,8 +1,10 @@
 // Plays whole games by following the hints.
 import random
-import ./advice { advise }
+import ./advice { Advice, advise }
+import ./check { check }
 import ./device { new_puzzle }
 import ./line { Mark }
+import ./model
 import ./puzzle { Puzzle }
 import ./samples
 import ./solver
@@ -17,40 +19,49 @@ fn handheld_picture(edit rng: random.Rng) -> List<List<Mark>> {
   samples.random_picture(edit rng, width, height, density)
 }
 
-// Returns the techniques that it took, or none if the hints ran out before the puzzle was solved.
-fn play(picture: [List<Mark>], on_hint: fn(Puzzle, Technique)) -> List<Technique>? {
-  var puzzle = new_puzzle(picture), used = List<Technique>()
+// Marks each hint's cells until there's no hint. `on_turn` sees every grid with what's said of it,
+// from the first to the last. Returns the last advice.
+fn follow_hints(start: Puzzle, on_turn: fn(Puzzle, Advice)) -> Advice {
+  var grid = copy start
   loop {
-    match advise(puzzle) {
-      :hint(id, step) => {
-        on_hint(puzzle, step.technique)
-        used.push(step.technique)
-        for cell in step.reveals {
-          (row, column) = if id.axis is :row { (id.index, cell.at) } else { (cell.at, id.index) }
-          mark: Mark = if cell.value is :shaded { :shaded } else { :crossed }
-          expect puzzle.marks[row][column] is :unknown and picture[row][column] == mark
-          puzzle.marks[row][column] = mark
-        }
-      }
-      :contradiction(_, _) => panic("correct marks were called wrong")
-      :solved => {
-        expect puzzle.marks.map(row => row.map(mark => mark is :shaded))
-          == picture.map(row => row.map(mark => mark is :shaded))
-        return used
-      }
-      :stuck => return none
+    advice = advise(grid)
+    on_turn(grid, advice)
+    :hint(id, step) = advice else return advice
+    for cell in step.reveals {
+      (row, column) = if id.axis is :row { (id.index, cell.at) } else { (cell.at, id.index) }
+      expect grid.marks[row][column] is :unknown
+      grid.marks[row][column] = if cell.value is :shaded { :shaded } else { :crossed }
     }
   }
 }
+
+fn shading_of(marks: [List<Mark>]) -> List<List<Bool>> {
+  marks.map(row => row.map(mark => mark is :shaded))
+}
+
+// Follows the hints from an unmarked grid, and expects them to lead nowhere but to the picture.
+fn follow_hints_to(picture: [List<Mark>], on_hint: fn(Puzzle, Technique)) -> Advice {
+  follow_hints(new_puzzle(picture), (grid, advice) => {
+    expect model.keeps(picture, grid.marks)
+    match advice {
+      :hint(_, step) => on_hint(grid, step.technique)
+      :contradiction(_, _) => panic("correct marks were called wrong")
+      :solved => expect shading_of(grid.marks) == shading_of(picture)
+      :stuck => {}
+    }
+  })
+}
+
+// Games without a check.
 
 test "hints only ever lead to the picture, and every technique has its turn" {
   var rng = random.new(1), used = Set<Technique>()
 
   // It takes this many, since a grid seldom has nothing easier than a trial.
   for _ in 0..400 {
-    if play(handheld_picture(edit rng), (_, _) => {}) is some(techniques) {
-      used.extend(techniques)
-    }
+    var in_game = List<Technique>()
+    last = follow_hints_to(handheld_picture(edit rng), (_, technique) => in_game.push(technique))
+    if last is :solved { used.extend(in_game) }
   }
 
   expect Technique.all.filter(technique => not used.has(technique)) == []
@@ -72,7 +83,7 @@ fn works_anywhere(technique: Technique, puzzle: Puzzle) -> Bool {
 test "each hint uses the first technique that works on any cell of the grid" {
   var rng = random.new(3)
   for _ in 0..15 {
-    _ = play(handheld_picture(edit rng), (puzzle, technique) => {
+    _ = follow_hints_to(handheld_picture(edit rng), (puzzle, technique) => {
       expect Technique.all.first_where(each => works_anywhere(each, puzzle)) == technique
     })
   }
@@ -81,7 +92,7 @@ test "each hint uses the first technique that works on any cell of the grid" {
 test "each hint of a game is the one that the tutor gives" {
   var rng = random.new(6)
   for _ in 0..30 {
-    _ = play(handheld_picture(edit rng), (puzzle, _) => {
+    _ = follow_hints_to(handheld_picture(edit rng), (puzzle, _) => {
       expect advise(puzzle) == tutor.advice_for(puzzle)
     })
   }
@@ -105,4 +116,49 @@ test "a player who marks cells in any order, and makes slips, gets the tutor's a
     puzzle = Puzzle { ..new_puzzle(picture), marks }
     expect advise(puzzle) == tutor.advice_for(puzzle)
   }
+}
+
+// Games with a check.
+
+test "if hints alone solve a puzzle, a slip on any cell is caught at once" {
+  var rng = random.new(3), solved = 0
+  for _ in 0..40 {
+    picture = samples.random_picture(edit rng, 7, 6, density: 0.5)
+    if follow_hints_to(picture, (_, _) => {}) is not :solved { continue }
+    solved += 1
+    for row, marks in picture {
+      for column, mark in marks {
+        var puzzle = new_puzzle(picture)
+        puzzle.marks[row][column] = if mark is :shaded { :crossed } else { :shaded }
+        match check(puzzle) {
+          :wrong_marks(named, [_]) => expect named == row
+          :contradiction(id, _, [slip]) => expect tutor.along(id, [slip]).size == 1
+          else => panic("the slip wasn't caught")
+        }
+      }
+    }
+  }
+
+  expect solved >= 10
+}
+
+test "once a check has passed, following hints leads to no mistake of any kind" {
+  var rng = random.new(4)
+  for _ in 0..1000 {
+    puzzle = samples.random_puzzle(edit rng, 7)
+    if check(puzzle) is not :passed(_, _) { continue }
+    last = follow_hints(puzzle, (grid, _) => { expect check(grid) is :passed(_, _) })
+    expect last is :solved | :stuck
+  }
+}
+
+test "a player who has only followed hints is never blamed, even if the clues are misprinted" {
+  var rng = random.new(5), led_astray = 0
+  for _ in 0..1000 {
+    puzzle = samples.random_puzzle(edit rng, 7).unmarked()
+    last = follow_hints(puzzle, (grid, _) => { expect check(grid) is :clash | :passed(_, _) })
+    if last is :contradiction(_, _) { led_astray += 1 }
+  }
+
+  expect led_astray >= 100
 }

@@ -36,3 +36,14 @@ pub fn pictures(puzzle: Puzzle) -> List<List<List<Mark>>> {
 
   found.filter(picture => new_puzzle(picture).column_clues == puzzle.column_clues)
 }
+
+// Whether the picture agrees with every mark.
+pub fn keeps(picture: [List<Mark>], marks: [List<Mark>]) -> Bool {
+  for index, row in marks {
+    for at, mark in row {
+      if mark is not :unknown and mark != picture[index][at] { return false }
+    }
+  }
+
+  true
+}
