@@ -1,3 +1,5 @@
+// Sends whole datagrams and reads the bytes that come back. The tests are grouped by what the reply
+// says.
 import random
 import ./device { marks_of, new_puzzle, pack, puzzle_of, with_clues }
 import ./line { Length, Mark, Value }
@@ -5,6 +7,11 @@ import ./model
 import ./samples { tee }
 import ./puzzle { Puzzle }
 import ./tutor
+
+const one_is_shaded =
+  "The clue asks for 1 cell, and you've shaded that many. Nothing else can be shaded."
+
+const one_is_unconfirmed = " The check couldn't confirm 1 of your marks."
 
 // Returns what follows the magic, the id and the version.
 fn reply_to(datagram: [u8]) -> List<u8> {
@@ -19,37 +26,7 @@ fn send(puzzle: Puzzle, detail: u8, padded_to: Size = 512) -> List<u8> {
   reply_to(datagram)
 }
 
-fn with_byte(take datagram: List<u8>, at: Size, byte: u8) -> List<u8> {
-  datagram[at] = byte
-  datagram
-}
-
 fn ask(picture: Str, marks: Str, detail: u8) -> List<u8> { send(puzzle_of(picture, marks), detail) }
-
-test "a contradiction names its line, and gives the fault only if asked" {
-  expect ask("x# #x", ".# .#", 0) == [1, 1, 1]
-  expect ask("x# #x", ".# .#", each(1, 2))
-    == concat([[1, 1, 1, 1, 0], "You've shaded 2 cells, but the clue asks for 1."])
-}
-
-test "a solved or stuck puzzle gets just a status" {
-  detail: u8 = each(0, 1, 2)
-  expect ask("#x x#", "#. .#", detail) == [2]
-  expect ask("#x x#", ".. ..", detail) == [3]
-}
-
-test "a nudge is the same whether the cell is to be shaded or crossed" {
-  expect ask("#x x#", ".x ..", 0) == [0, 0, 0]
-  expect ask("x# #x", ".# ..", 0) == [0, 0, 0]
-}
-
-test "each level of detail adds to the same step, and only the fullest lists cells" {
-  text = "The clue asks for 1 cell, and you've shaded that many. Nothing else can be shaded."
-  (picture, marks) = ("#xx x#x xx#", "... .#. ...")
-  expect ask(picture, marks, 0) == [0, 0, 1]
-  expect ask(picture, marks, 1) == concat([[0, 0, 1, 2, 0], text])
-  expect ask(picture, marks, 2) == concat([[0, 0, 1, 2, 2], [0, 2], [2, 2], text])
-}
 
 // Asks about a grid that has this line as its top row, and nothing to be found in any other.
 // Returns the reply's status and code, and draws the row with any revealed cells filled in.
@@ -70,6 +47,81 @@ fn ask_about(clue: [Length], drawing: Str) -> (u8, u8, Text) {
   (bytes[9], bytes[12], after.utf8_lossy())
 }
 
+fn with_byte(take datagram: List<u8>, at: Size, byte: u8) -> List<u8> {
+  datagram[at] = byte
+  datagram
+}
+
+// Returns the cells that a reply lists.
+fn cells_in(reply: [u8]) -> List<Reveal> {
+  reply[5..5 + 2 * Int(reply[4])].chunks(2).map(cell => {
+    Reveal { at: cell[0], value: [Value.shaded, Value.blank][cell[1] - 1] }
+  })
+}
+
+// Whether the picture has each of the reply's cells, in the line that the reply names.
+fn agrees(reply: [u8], picture: [List<Mark>]) -> Bool {
+  line = if reply[1] == 0 { picture[reply[2]] } else { picture.map(row => row[reply[2]]) }
+  cells_in(reply).all(cell => line[cell.at] == cell.value.mark)
+}
+
+fn bytes_of(mistakes: [Mistake]) -> List<u8> {
+  var bytes: List<u8> = [u8(mistakes.size / 256), u8(mistakes.size % 256)]
+  for cell in mistakes {
+    bytes.extend([u8(cell.row), u8(cell.column), if cell.value is :shaded { 1 } else { 2 }])
+  }
+
+  bytes
+}
+
+// Returns the reply at 130, with these marks in place of its list.
+fn with_list(puzzle: Puzzle, mistakes: [Mistake]) -> List<u8> {
+  at_130 = send(puzzle, 130)
+  concat([at_130[..4], bytes_of(mistakes), at_130[5 + 2 * Int(at_130[4])..]])
+}
+
+// A blank picture of 20 by 20, in which the player has shaded the first `count` cells.
+fn blank_picture_with_slips(count: Int) -> (Puzzle, List<Mistake>) {
+  var puzzle = new_puzzle(List.filled(20, List.filled(20, Mark.crossed)))
+  slips = List.filled_by(count, at => Mistake { row: at / 20, column: at % 20, value: :blank })
+  for slip in slips { puzzle.marks[slip.row][slip.column] = :shaded }
+  (puzzle, slips)
+}
+
+// Refusals.
+
+expect ask(tee, "... ... ...", each(3, 127, 132, 255)) == [4, 3]
+
+test "of two reasons to refuse, the version comes before the padding, and that before the detail" {
+  expect reply_to(concat(["OGH?abcd", [2, 0, 1, 1]])) == [4, 1]
+  expect reply_to(concat(["OGH?abcd", [1, 3, 1, 1]])) == [4, 2]
+  expect reply_to(concat(["OGH?abcd", [1, 132, 0, 0], List.filled(500, u8(0))])) == [4, 3]
+}
+
+test "a refusal comes before a clash" {
+  datagram = pack(with_clues([[1]], [[]], "."), 131)
+  expect reply_to(datagram) == [7]
+
+  // The only mark follows the header's 12 bytes and the clues' 3.
+  expect reply_to(with_byte(datagram, 15, 0b11_000000)) == [4, 6]
+  expect reply_to(with_byte(datagram, 511, 1)) == [4, 8]
+}
+
+// Hints.
+
+test "a nudge is the same whether the cell is to be shaded or crossed" {
+  expect ask("#x x#", ".x ..", 0) == [0, 0, 0]
+  expect ask("x# #x", ".# ..", 0) == [0, 0, 0]
+}
+
+test "each level of detail adds to the same step, and only the fullest lists cells" {
+  text = "The clue asks for 1 cell, and you've shaded that many. Nothing else can be shaded."
+  (picture, marks) = ("#xx x#x xx#", "... .#. ...")
+  expect ask(picture, marks, 0) == [0, 0, 1]
+  expect ask(picture, marks, 1) == concat([[0, 0, 1, 2, 0], text])
+  expect ask(picture, marks, 2) == concat([[0, 0, 1, 2, 2], [0, 2], [2, 2], text])
+}
+
 test "each technique has the code and the example that PROTOCOL.md gives it" {
   expect ask_about([], ".x.") == (0, 1, "xxx")
   expect ask_about([2, 1], ".##..#.") == (0, 2, "x##xx#x")
@@ -86,12 +138,20 @@ test "each technique has the code and the example that PROTOCOL.md gives it" {
   expect ask_about([1, 2], "..#...") == (0, 13, ".x#...")
 }
 
-test "each fault has the code that PROTOCOL.md gives it, and reveals nothing" {
-  expect ask_about([1], "#.#") == (1, 1, "#.#")
-  expect ask_about([2], "x.x") == (1, 2, "x.x")
-  expect ask_about([2, 1], ".###..") == (1, 3, ".###..")
-  expect ask_about([3], "..x..") == (1, 4, "..x..")
+test "a check that finds nothing changes nothing" {
+  level: u8 = each(0, 1, 2)
+  expect ask(tee, "... ... ...", 128 + level) == ask(tee, "... ... ...", level)
+  expect ask(tee, "### .#. .#.", 128 + level) == [2]
 }
+
+test "of two pictures, neither is blamed" {
+  text = one_is_shaded + one_is_unconfirmed
+  expect ask("#x x#", "#. ..", 130) == concat([[0, 0, 0, 2, 1], [1, 2], text])
+  expect ask("#x x#", ".# ..", 130) == concat([[0, 0, 0, 2, 1], [0, 2], text])
+  expect ask("#x x#", ".. ..", 130) == [3]
+}
+
+// The English.
 
 test "a column's cells are named by their rows, and a row's by their columns" {
   expect ask("#x #x x#", ".. .. ..", 1).contains("rows 1 to 3")
@@ -123,95 +183,7 @@ test "the longest run is that of a named part too" {
     == concat([[0, 0, 2, 10, 1], [7, 2], text])
 }
 
-const one_is_shaded =
-  "The clue asks for 1 cell, and you've shaded that many. Nothing else can be shaded."
-
-const one_is_unconfirmed = " The check couldn't confirm 1 of your marks."
-
-test "a check reports a wrong mark that an unchecked hint builds on" {
-  (marks, text) = ("... #.. ...", "This row has 1 wrong mark, of 1 in the grid.")
-  expect ask(tee, marks, 128) == [5]
-  expect ask(tee, marks, 129) == concat([[5, 0, 1, 1, 0], text])
-  expect ask(tee, marks, 130) == concat([[5, 0, 1, 1, 1], [0, 2], text])
-  expect ask(tee, marks, 2) == concat([[0, 0, 1, 2, 2], [1, 2], [2, 2], one_is_shaded])
-}
-
-test "a check lists the topmost row's wrong marks, and counts the grid's" {
-  puzzle = with_clues([[3], [2], [], [1]], [[1, 1], [2], [1], [1]], ".... x..# .... .#..")
-  expect send(puzzle, 130)
-    == concat([[5, 0, 1, 2, 2], [0, 1], [3, 2], "This row has 2 wrong marks, of 3 in the grid."])
-}
-
-test "a check puts a contradiction before wrong marks, and lists just that line's" {
-  (marks, text) = ("... #x. ..#", "The clue asks for 3 cells, but your crosses leave 2.")
-  expect ask(tee, marks, 128) == [1, 1, 1]
-  expect ask(tee, marks, 129) == concat([[1, 1, 1, 2, 0], text])
-  expect ask(tee, marks, 130) == concat([[1, 1, 1, 2, 1], [1, 1], text])
-}
-
-// Returns the cells that a reply lists.
-fn cells_in(reply: [u8]) -> List<Reveal> {
-  reply[5..5 + 2 * Int(reply[4])].chunks(2).map(cell => {
-    Reveal { at: cell[0], value: [Value.shaded, Value.blank][cell[1] - 1] }
-  })
-}
-
-test "detail 130 lists the tutor's wrong marks for the line that it names, and counts a row's" {
-  largest = each(5, 12)
-  var rng = random.new(1)
-  for _ in 0..1500 {
-    puzzle = samples.random_puzzle(edit rng, largest)
-    reply = send(puzzle, 130)
-    match tutor.verdict_for(puzzle) {
-      :contradiction(line, _, mistakes) => expect cells_in(reply) == tutor.along(line, mistakes)
-      :wrong_marks(index, mistakes) => {
-        in_row = tutor.along(LineId { axis: :row, index }, mistakes)
-        expect cells_in(reply) == in_row and reply[3] == in_row.size
-      }
-      :clash | :dead_end | :passed(_, _) => {}
-    }
-  }
-}
-
-// Whether the picture has each of the reply's cells, in the line that the reply names.
-fn agrees(reply: [u8], picture: [List<Mark>]) -> Bool {
-  line = if reply[1] == 0 { picture[reply[2]] } else { picture.map(row => row[reply[2]]) }
-  cells_in(reply).all(cell => line[cell.at] == cell.value.mark)
-}
-
-test "detail 130 gives each wrong mark the value that it has in every picture" {
-  var rng = random.new(2)
-  for _ in 0..2000 {
-    puzzle = samples.random_puzzle(edit rng, 5)
-    reply = send(puzzle, 130)
-    if reply[0] is 1 | 5 {
-      expect model.pictures(puzzle).all(picture => agrees(reply, picture))
-    }
-  }
-}
-
-test "a check that finds nothing changes nothing" {
-  level: u8 = each(0, 1, 2)
-  expect ask(tee, "... ... ...", 128 + level) == ask(tee, "... ... ...", level)
-  expect ask(tee, "### .#. .#.", 128 + level) == [2]
-}
-
-expect ask(tee, "... ... ...", each(3, 127, 132, 255)) == [4, 3]
-
-test "of two pictures, neither is blamed" {
-  text = one_is_shaded + one_is_unconfirmed
-  expect ask("#x x#", "#. ..", 130) == concat([[0, 0, 0, 2, 1], [1, 2], text])
-  expect ask("#x x#", ".# ..", 130) == concat([[0, 0, 0, 2, 1], [0, 2], text])
-  expect ask("#x x#", ".. ..", 130) == [3]
-}
-
-test "a slip on a cell that isn't settled can be a dead end" {
-  rows: List<List<Length>> = [[1], [1, 1], [1, 1], [2]]
-  columns: List<List<Length>> = [[1, 1], [2], [1], [2]]
-  expect send(with_clues(rows, columns, "#... .... .... ...."), each(128, 129, 130)) == [6]
-  expect send(with_clues(rows, columns, "..#. .... .... ...."), 130)
-    == concat([[0, 0, 0, 2, 3], [0, 2], [1, 2], [3, 2], one_is_shaded, one_is_unconfirmed])
-}
+// Warnings.
 
 test "a checked hint that may build on a slip says so, unless it's a nudge" {
   rows: List<List<Length>> = [[1, 1], [2], [2], [2]]
@@ -230,6 +202,16 @@ test "the warning counts the whole grid's shading and crosses, on cells that are
   step = concat([[0, 1, 2, 1, 1], [0, 2], text])
   expect send(with_clues(rows, columns, "...# ..x."), 130) == step
   expect send(with_clues(rows, columns, "#x.# ..x."), 130)
+    == concat([step, " The check couldn't confirm 2 of your marks."])
+}
+
+test "a step that both crosses and shades can have a warning" {
+  puzzle = with_clues([[1], [1], [1]], [[2], [1]], ".. .. #x")
+  text = "Nothing is still open below the shaded cell in row 3, so it's one end of the 1st run "
+    + "(2). Count the run off from there, and close it."
+  step = concat([[0, 1, 0, 5, 2], [0, 2], [1, 1], text])
+  expect send(puzzle, 2) == step
+  expect send(puzzle, each(130, 131))
     == concat([step, " The check couldn't confirm 2 of your marks."])
 }
 
@@ -264,6 +246,124 @@ test "a checked hint with no warning is right in every picture" {
   expect trusted >= 500 and misleading >= 10
 }
 
+// Solved and stuck puzzles.
+
+test "a solved or stuck puzzle gets just a status" {
+  detail: u8 = each(0, 1, 2)
+  expect ask("#x x#", "#. .#", detail) == [2]
+  expect ask("#x x#", ".. ..", detail) == [3]
+}
+
+test "a stuck puzzle gets no warning, though its marks are unconfirmed" {
+  puzzle = with_clues([[1], [1], [1]], [[1], [1], [1]], "#xx x.. x..")
+  expect send(puzzle, each(0, 1, 2, 128, 129, 130, 131)) == [3]
+}
+
+// Contradictions.
+
+test "a contradiction names its line, and gives the fault only if asked" {
+  expect ask("x# #x", ".# .#", 0) == [1, 1, 1]
+  expect ask("x# #x", ".# .#", each(1, 2))
+    == concat([[1, 1, 1, 1, 0], "You've shaded 2 cells, but the clue asks for 1."])
+}
+
+test "each fault has the code that PROTOCOL.md gives it, and reveals nothing" {
+  expect ask_about([1], "#.#") == (1, 1, "#.#")
+  expect ask_about([2], "x.x") == (1, 2, "x.x")
+  expect ask_about([2, 1], ".###..") == (1, 3, ".###..")
+  expect ask_about([3], "..x..") == (1, 4, "..x..")
+}
+
+test "a contradiction lists its wrong marks only at 130 and 131, each in its own way" {
+  text = "The clue asks for 1 cell, but your crosses leave 0."
+  expect ask("#", "x", each(0, 128)) == [1, 0, 0]
+  expect ask("#", "x", each(1, 2, 129)) == concat([[1, 0, 0, 2, 0], text])
+  expect ask("#", "x", 130) == concat([[1, 0, 0, 2, 1], [0, 1], text])
+  expect ask("#", "x", 131) == concat([[1, 0, 0, 2, 0, 1], [0, 0, 1], text])
+}
+
+test "a check puts a contradiction before wrong marks, and lists just that line's" {
+  (marks, text) = ("... #x. ..#", "The clue asks for 3 cells, but your crosses leave 2.")
+  expect ask(tee, marks, 128) == [1, 1, 1]
+  expect ask(tee, marks, 129) == concat([[1, 1, 1, 2, 0], text])
+  expect ask(tee, marks, 130) == concat([[1, 1, 1, 2, 1], [1, 1], text])
+}
+
+test "detail 131 lists them row by row, even when it names a column" {
+  text = "The clue asks for 3 cells, but your crosses leave 2."
+  expect ask(tee, "... #x. ..#", 131)
+    == concat([[1, 1, 1, 2, 0, 3], [1, 0, 2], [1, 1, 1], [2, 2, 2], text])
+}
+
+test "the line that contradicts its clue may have no wrong mark, while another has one" {
+  puzzle = with_clues([[1, 1], [1, 1]], [[1], [1], [], [2]], "##.. ...x")
+  text = "The shading in columns 1 to 2 is 2 cells long, but the clue's longest run is 1."
+  expect send(puzzle, 130) == concat([[1, 0, 0, 3, 0], text])
+  expect send(puzzle, 131) == concat([[1, 0, 0, 3, 0, 1], [1, 3, 1], text])
+}
+
+test "a column may have wrong marks of both kinds" {
+  puzzle = with_clues([[1], [], [2], [1]], [[1, 1], [2]], "x. x. ## #.")
+  text = "The shading in rows 3 to 4 is 2 cells long, but the clue's longest run is 1."
+  expect send(puzzle, each(2, 129)) == concat([[1, 1, 0, 3, 0], text])
+  expect send(puzzle, 130) == concat([[1, 1, 0, 3, 2], [0, 1], [3, 2], text])
+  expect send(puzzle, 131) == concat([[1, 1, 0, 3, 0, 2], [0, 0, 1], [3, 0, 2], text])
+}
+
+test "detail 131 lists no mark on a cell that isn't settled" {
+  text = "You've shaded 1 cell, but the clue asks for 0."
+  expect send(with_clues([[1, 1], [1, 1]], [[1], [1], [], [2]], "#.#. ...x"), 131)
+    == concat([[1, 1, 2, 1, 0, 2], [0, 2, 2], [1, 3, 1], text])
+  expect ask("#x x#", "## ..", 131)
+    == concat([[1, 0, 0, 1, 0, 0], "You've shaded 2 cells, but the clue asks for 1."])
+}
+
+// Wrong marks that no line shows.
+
+test "a check reports a wrong mark that an unchecked hint builds on" {
+  (marks, text) = ("... #.. ...", "This row has 1 wrong mark, of 1 in the grid.")
+  expect ask(tee, marks, 128) == [5]
+  expect ask(tee, marks, 129) == concat([[5, 0, 1, 1, 0], text])
+  expect ask(tee, marks, 130) == concat([[5, 0, 1, 1, 1], [0, 2], text])
+  expect ask(tee, marks, 2) == concat([[0, 0, 1, 2, 2], [1, 2], [2, 2], one_is_shaded])
+}
+
+test "a check lists the topmost row's wrong marks, and counts the grid's" {
+  puzzle = with_clues([[3], [2], [], [1]], [[1, 1], [2], [1], [1]], ".... x..# .... .#..")
+  expect send(puzzle, 130)
+    == concat([[5, 0, 1, 2, 2], [0, 1], [3, 2], "This row has 2 wrong marks, of 3 in the grid."])
+}
+
+test "detail 131 lists the wrong marks of every row" {
+  expect ask(tee, "... #.. ...", 131)
+    == concat([[5, 0, 1, 1, 0, 1], [1, 0, 2], "This row has 1 wrong mark, of 1 in the grid."])
+
+  puzzle = with_clues([[3], [2], [], [1]], [[1, 1], [2], [1], [1]], ".... x..# .... .#..")
+  text = "This row has 2 wrong marks, of 3 in the grid."
+  expect send(puzzle, 131) == concat([[5, 0, 1, 2, 0, 3], [1, 0, 1], [1, 3, 2], [3, 1, 2], text])
+}
+
+// Dead ends.
+
+test "a slip on a cell that isn't settled can be a dead end" {
+  rows: List<List<Length>> = [[1], [1, 1], [1, 1], [2]]
+  columns: List<List<Length>> = [[1, 1], [2], [1], [2]]
+  expect send(with_clues(rows, columns, "#... .... .... ...."), each(128, 129, 130)) == [6]
+  expect send(with_clues(rows, columns, "..#. .... .... ...."), 130)
+    == concat([[0, 0, 0, 2, 3], [0, 2], [1, 2], [3, 2], one_is_shaded, one_is_unconfirmed])
+}
+
+test "clues may have no picture and yet not clash, so that either mark is a dead end" {
+  rows: List<List<Length>> = [[2], [1], [2], [1, 1]]
+  columns: List<List<Length>> = [[1], [1, 1], [2], [1, 1]]
+  detail: u8 = each(128, 129, 130, 131)
+  expect send(with_clues(rows, columns, ".... .... .... ...."), detail) == [3]
+  expect send(with_clues(rows, columns, "#... .... .... ...."), detail) == [6]
+  expect send(with_clues(rows, columns, "x... .... .... ...."), detail) == [6]
+}
+
+// Clashes.
+
 test "clues that clash are reported ahead of a contradiction" {
   marks = each(".. ..", ".. #.")
   expect send(with_clues([[2], []], [[2], []], marks), each(128, 129, 130, 131)) == [7]
@@ -288,27 +388,45 @@ test "clues clash if their totals differ, though no line shows it" {
   expect send(with_clues([[1], [1], [1], []], [[1], [1]], ".. .. .. #."), detail) == [7]
 }
 
-test "detail 131 lists the wrong marks of every row" {
-  expect ask(tee, "... #.. ...", 131)
-    == concat([[5, 0, 1, 1, 0, 1], [1, 0, 2], "This row has 1 wrong mark, of 1 in the grid."])
+// The lists of details 130 and 131, whatever the status.
 
-  puzzle = with_clues([[3], [2], [], [1]], [[1, 1], [2], [1], [1]], ".... x..# .... .#..")
-  text = "This row has 2 wrong marks, of 3 in the grid."
-  expect send(puzzle, 131) == concat([[5, 0, 1, 2, 0, 3], [1, 0, 1], [1, 3, 2], [3, 1, 2], text])
+test "detail 130 lists the tutor's wrong marks for the line that it names, and counts a row's" {
+  largest = each(5, 12)
+  var rng = random.new(1)
+  for _ in 0..1500 {
+    puzzle = samples.random_puzzle(edit rng, largest)
+    reply = send(puzzle, 130)
+    match tutor.verdict_for(puzzle) {
+      :contradiction(line, _, mistakes) => expect cells_in(reply) == tutor.along(line, mistakes)
+      :wrong_marks(index, mistakes) => {
+        in_row = tutor.along(LineId { axis: :row, index }, mistakes)
+        expect cells_in(reply) == in_row and reply[3] == in_row.size
+      }
+      :clash | :dead_end | :passed(_, _) => {}
+    }
+  }
 }
 
-test "detail 131 lists them row by row, even when it names a column" {
-  text = "The clue asks for 3 cells, but your crosses leave 2."
-  expect ask(tee, "... #x. ..#", 131)
-    == concat([[1, 1, 1, 2, 0, 3], [1, 0, 2], [1, 1, 1], [2, 2, 2], text])
+test "detail 130 gives each wrong mark the value that it has in every picture" {
+  var rng = random.new(2)
+  for _ in 0..2000 {
+    puzzle = samples.random_puzzle(edit rng, 5)
+    reply = send(puzzle, 130)
+    if reply[0] is 1 | 5 {
+      expect model.pictures(puzzle).all(picture => agrees(reply, picture))
+    }
+  }
 }
 
-test "detail 131 lists no mark on a cell that isn't settled" {
-  text = "You've shaded 1 cell, but the clue asks for 0."
-  expect send(with_clues([[1, 1], [1, 1]], [[1], [1], [], [2]], "#.#. ...x"), 131)
-    == concat([[1, 1, 2, 1, 0, 2], [0, 2, 2], [1, 3, 1], text])
-  expect ask("#x x#", "## ..", 131)
-    == concat([[1, 0, 0, 1, 0, 0], "You've shaded 2 cells, but the clue asks for 1."])
+test "detail 131 differs from 130 only in its list, which is the tutor's" {
+  var rng = random.new(5)
+  for _ in 0..1500 {
+    puzzle = samples.random_puzzle(edit rng, 8)
+    expect send(puzzle, 131) == match tutor.verdict_for(puzzle) {
+      :contradiction(_, _, mistakes) | :wrong_marks(_, mistakes) => with_list(puzzle, mistakes)
+      else => send(puzzle, 130)
+    }
+  }
 }
 
 test "for any other status, detail 131 gets the reply of 130" {
@@ -323,39 +441,7 @@ test "for any other status, detail 131 gets the reply of 130" {
   expect send(with_clues([[2], []], [[2], []], ".. .."), detail) == [7]
 }
 
-fn bytes_of(mistakes: [Mistake]) -> List<u8> {
-  var bytes: List<u8> = [u8(mistakes.size / 256), u8(mistakes.size % 256)]
-  for cell in mistakes {
-    bytes.extend([u8(cell.row), u8(cell.column), if cell.value is :shaded { 1 } else { 2 }])
-  }
-
-  bytes
-}
-
-// Returns the reply at 130, with these marks in place of its list.
-fn with_list(puzzle: Puzzle, mistakes: [Mistake]) -> List<u8> {
-  at_130 = send(puzzle, 130)
-  concat([at_130[..4], bytes_of(mistakes), at_130[5 + 2 * Int(at_130[4])..]])
-}
-
-test "detail 131 differs from 130 only in its list, which is the tutor's" {
-  var rng = random.new(5)
-  for _ in 0..1500 {
-    puzzle = samples.random_puzzle(edit rng, 8)
-    expect send(puzzle, 131) == match tutor.verdict_for(puzzle) {
-      :contradiction(_, _, mistakes) | :wrong_marks(_, mistakes) => with_list(puzzle, mistakes)
-      else => send(puzzle, 130)
-    }
-  }
-}
-
-// A blank picture of 20 by 20, in which the player has shaded the first `count` cells.
-fn blank_picture_with_slips(count: Int) -> (Puzzle, List<Mistake>) {
-  var puzzle = new_puzzle(List.filled(20, List.filled(20, Mark.crossed)))
-  slips = List.filled_by(count, at => Mistake { row: at / 20, column: at % 20, value: :blank })
-  for slip in slips { puzzle.marks[slip.row][slip.column] = :shaded }
-  (puzzle, slips)
-}
+// Lists that are cut short.
 
 test "a list that would outgrow its request stops at the last mark that fits" {
   // The English takes 48 bytes, so 149 marks make a reply of 510.
@@ -396,66 +482,4 @@ test "wrong marks that no line shows are cut short too, and the English still co
   text = "This row has 1 wrong mark, of 222 in the grid."
   expect send(puzzle, 131) == concat([[5, 0, 0, 1], bytes_of(slips[..150]), text])
   expect send(puzzle, 131, padded_to: 1000) == concat([[5, 0, 0, 1], bytes_of(slips), text])
-}
-
-test "of two reasons to refuse, the version comes before the padding, and that before the detail" {
-  expect reply_to(concat(["OGH?abcd", [2, 0, 1, 1]])) == [4, 1]
-  expect reply_to(concat(["OGH?abcd", [1, 3, 1, 1]])) == [4, 2]
-  expect reply_to(concat(["OGH?abcd", [1, 132, 0, 0], List.filled(500, u8(0))])) == [4, 3]
-}
-
-test "a refusal comes before a clash" {
-  datagram = pack(with_clues([[1]], [[]], "."), 131)
-  expect reply_to(datagram) == [7]
-
-  // The only mark follows the header's 12 bytes and the clues' 3.
-  expect reply_to(with_byte(datagram, 15, 0b11_000000)) == [4, 6]
-  expect reply_to(with_byte(datagram, 511, 1)) == [4, 8]
-}
-
-test "a contradiction lists its wrong marks only at 130 and 131, each in its own way" {
-  text = "The clue asks for 1 cell, but your crosses leave 0."
-  expect ask("#", "x", each(0, 128)) == [1, 0, 0]
-  expect ask("#", "x", each(1, 2, 129)) == concat([[1, 0, 0, 2, 0], text])
-  expect ask("#", "x", 130) == concat([[1, 0, 0, 2, 1], [0, 1], text])
-  expect ask("#", "x", 131) == concat([[1, 0, 0, 2, 0, 1], [0, 0, 1], text])
-}
-
-test "the line that contradicts its clue may have no wrong mark, while another has one" {
-  puzzle = with_clues([[1, 1], [1, 1]], [[1], [1], [], [2]], "##.. ...x")
-  text = "The shading in columns 1 to 2 is 2 cells long, but the clue's longest run is 1."
-  expect send(puzzle, 130) == concat([[1, 0, 0, 3, 0], text])
-  expect send(puzzle, 131) == concat([[1, 0, 0, 3, 0, 1], [1, 3, 1], text])
-}
-
-test "a column may have wrong marks of both kinds" {
-  puzzle = with_clues([[1], [], [2], [1]], [[1, 1], [2]], "x. x. ## #.")
-  text = "The shading in rows 3 to 4 is 2 cells long, but the clue's longest run is 1."
-  expect send(puzzle, each(2, 129)) == concat([[1, 1, 0, 3, 0], text])
-  expect send(puzzle, 130) == concat([[1, 1, 0, 3, 2], [0, 1], [3, 2], text])
-  expect send(puzzle, 131) == concat([[1, 1, 0, 3, 0, 2], [0, 0, 1], [3, 0, 2], text])
-}
-
-test "a stuck puzzle gets no warning, though its marks are unconfirmed" {
-  puzzle = with_clues([[1], [1], [1]], [[1], [1], [1]], "#xx x.. x..")
-  expect send(puzzle, each(0, 1, 2, 128, 129, 130, 131)) == [3]
-}
-
-test "a step that both crosses and shades can have a warning" {
-  puzzle = with_clues([[1], [1], [1]], [[2], [1]], ".. .. #x")
-  text = "Nothing is still open below the shaded cell in row 3, so it's one end of the 1st run "
-    + "(2). Count the run off from there, and close it."
-  step = concat([[0, 1, 0, 5, 2], [0, 2], [1, 1], text])
-  expect send(puzzle, 2) == step
-  expect send(puzzle, each(130, 131))
-    == concat([step, " The check couldn't confirm 2 of your marks."])
-}
-
-test "clues may have no picture and yet not clash, so that either mark is a dead end" {
-  rows: List<List<Length>> = [[2], [1], [2], [1, 1]]
-  columns: List<List<Length>> = [[1], [1, 1], [2], [1, 1]]
-  detail: u8 = each(128, 129, 130, 131)
-  expect send(with_clues(rows, columns, ".... .... .... ...."), detail) == [3]
-  expect send(with_clues(rows, columns, "#... .... .... ...."), detail) == [6]
-  expect send(with_clues(rows, columns, "x... .... .... ...."), detail) == [6]
 }
