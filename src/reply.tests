@@ -11,7 +11,32 @@ import ./tutor
 const one_is_shaded =
   "The clue asks for 1 cell, and you've shaded that many. Nothing else can be shaded."
 
-const one_is_unconfirmed = " The check couldn't confirm 1 of your marks."
+const two_are_shaded = "You've shaded 2 cells, but the clue asks for 1."
+const crosses_leave_two = "The clue asks for 3 cells, but your crosses leave 2."
+const one_wrong_of_one = "This row has 1 wrong mark, of 1 in the grid."
+const two_wrong_of_three = "This row has 2 wrong marks, of 3 in the grid."
+
+fn warning(count: Int) -> Text { " The check couldn't confirm {count} of your marks." }
+
+// Row 1 has two of them and row 3 has the other, but no line contradicts its clue.
+const three_wrong_marks =
+  with_clues([[3], [2], [], [1]], [[1, 1], [2], [1], [1]], ".... x..# .... .#..")
+
+// It has one picture, but no cell is settled. Shading the top left cell is a dead end.
+fn unsettled(marks: Str) -> Puzzle {
+  with_clues([[1], [1, 1], [1, 1], [2]], [[1, 1], [2], [1], [2]], marks)
+}
+
+const dead_end = unsettled("#... .... .... ....")
+
+// The two columns on the right are settled, and the two on the left aren't.
+fn half_settled(marks: Str) -> Puzzle { with_clues([[1, 1], [1, 1]], [[1], [1], [], [2]], marks) }
+
+// The totals agree, but the top row needs a cell of the empty column.
+fn clashing(marks: Str) -> Puzzle { with_clues([[2], []], [[2], []], marks) }
+
+// The rows ask for one more cell than the columns do.
+fn unequal_totals(marks: Str) -> Puzzle { with_clues([[1], [1], [1]], [[1], [1]], marks) }
 
 // Returns what follows the magic, the id and the version.
 fn reply_to(datagram: [u8]) -> List<u8> {
@@ -115,11 +140,10 @@ test "a nudge is the same whether the cell is to be shaded or crossed" {
 }
 
 test "each level of detail adds to the same step, and only the fullest lists cells" {
-  text = "The clue asks for 1 cell, and you've shaded that many. Nothing else can be shaded."
   (picture, marks) = ("#xx x#x xx#", "... .#. ...")
   expect ask(picture, marks, 0) == [0, 0, 1]
-  expect ask(picture, marks, 1) == concat([[0, 0, 1, 2, 0], text])
-  expect ask(picture, marks, 2) == concat([[0, 0, 1, 2, 2], [0, 2], [2, 2], text])
+  expect ask(picture, marks, 1) == concat([[0, 0, 1, 2, 0], one_is_shaded])
+  expect ask(picture, marks, 2) == concat([[0, 0, 1, 2, 2], [0, 2], [2, 2], one_is_shaded])
 }
 
 test "each technique has the code and the example that PROTOCOL.md gives it" {
@@ -145,7 +169,7 @@ test "a check that finds nothing changes nothing" {
 }
 
 test "of two pictures, neither is blamed" {
-  text = one_is_shaded + one_is_unconfirmed
+  text = one_is_shaded + warning(1)
   expect ask("#x x#", "#. ..", 130) == concat([[0, 0, 0, 2, 1], [1, 2], text])
   expect ask("#x x#", ".# ..", 130) == concat([[0, 0, 0, 2, 1], [0, 2], text])
   expect ask("#x x#", ".. ..", 130) == [3]
@@ -191,18 +215,15 @@ test "a checked hint that may build on a slip says so, unless it's a nudge" {
   step = concat([[0, 1, 0, 2, 3], [1, 2], [2, 2], [3, 2], one_is_shaded])
   expect send(puzzle, 2) == step
   expect send(puzzle, 128) == [0, 1, 0]
-  expect send(puzzle, each(130, 131)) == concat([step, one_is_unconfirmed])
-  expect send(puzzle, 129) == concat([[0, 1, 0, 2, 0], one_is_shaded, one_is_unconfirmed])
+  expect send(puzzle, each(130, 131)) == concat([step, warning(1)])
+  expect send(puzzle, 129) == concat([[0, 1, 0, 2, 0], one_is_shaded, warning(1)])
 }
 
 test "the warning counts the whole grid's shading and crosses, on cells that aren't settled" {
-  rows: List<List<Length>> = [[1, 1], [1, 1]]
-  columns: List<List<Length>> = [[1], [1], [], [2]]
   text = "The clue has no runs, so there's nothing to shade in this column."
   step = concat([[0, 1, 2, 1, 1], [0, 2], text])
-  expect send(with_clues(rows, columns, "...# ..x."), 130) == step
-  expect send(with_clues(rows, columns, "#x.# ..x."), 130)
-    == concat([step, " The check couldn't confirm 2 of your marks."])
+  expect send(half_settled("...# ..x."), 130) == step
+  expect send(half_settled("#x.# ..x."), 130) == concat([step, warning(2)])
 }
 
 test "a step that both crosses and shades can have a warning" {
@@ -211,8 +232,7 @@ test "a step that both crosses and shades can have a warning" {
     + "(2). Count the run off from there, and close it."
   step = concat([[0, 1, 0, 5, 2], [0, 2], [1, 1], text])
   expect send(puzzle, 2) == step
-  expect send(puzzle, each(130, 131))
-    == concat([step, " The check couldn't confirm 2 of your marks."])
+  expect send(puzzle, each(130, 131)) == concat([step, warning(2)])
 }
 
 test "a check that passes adds the tutor's count of unconfirmed marks to a hint's English alone" {
@@ -222,8 +242,8 @@ test "a check that passes adds the tutor's count of unconfirmed marks to a hint'
     puzzle = samples.random_puzzle(edit rng, 8)
     :passed(advice, count) = tutor.verdict_for(puzzle) else continue
     warns = advice is :hint(_, _) and level > 0 and count > 0
-    warning: Text = if warns { " The check couldn't confirm {count} of your marks." } else { "" }
-    expect send(puzzle, 128 + level) == concat([send(puzzle, level), warning])
+    added: Text = if warns { warning(count) } else { "" }
+    expect send(puzzle, 128 + level) == concat([send(puzzle, level), added])
   }
 }
 
@@ -263,8 +283,7 @@ test "a stuck puzzle gets no warning, though its marks are unconfirmed" {
 
 test "a contradiction names its line, and gives the fault only if asked" {
   expect ask("x# #x", ".# .#", 0) == [1, 1, 1]
-  expect ask("x# #x", ".# .#", each(1, 2))
-    == concat([[1, 1, 1, 1, 0], "You've shaded 2 cells, but the clue asks for 1."])
+  expect ask("x# #x", ".# .#", each(1, 2)) == concat([[1, 1, 1, 1, 0], two_are_shaded])
 }
 
 test "each fault has the code that PROTOCOL.md gives it, and reveals nothing" {
@@ -283,20 +302,19 @@ test "a contradiction lists its wrong marks only at 130 and 131, each in its own
 }
 
 test "a check puts a contradiction before wrong marks, and lists just that line's" {
-  (marks, text) = ("... #x. ..#", "The clue asks for 3 cells, but your crosses leave 2.")
+  marks = "... #x. ..#"
   expect ask(tee, marks, 128) == [1, 1, 1]
-  expect ask(tee, marks, 129) == concat([[1, 1, 1, 2, 0], text])
-  expect ask(tee, marks, 130) == concat([[1, 1, 1, 2, 1], [1, 1], text])
+  expect ask(tee, marks, 129) == concat([[1, 1, 1, 2, 0], crosses_leave_two])
+  expect ask(tee, marks, 130) == concat([[1, 1, 1, 2, 1], [1, 1], crosses_leave_two])
 }
 
 test "detail 131 lists them row by row, even when it names a column" {
-  text = "The clue asks for 3 cells, but your crosses leave 2."
   expect ask(tee, "... #x. ..#", 131)
-    == concat([[1, 1, 1, 2, 0, 3], [1, 0, 2], [1, 1, 1], [2, 2, 2], text])
+    == concat([[1, 1, 1, 2, 0, 3], [1, 0, 2], [1, 1, 1], [2, 2, 2], crosses_leave_two])
 }
 
 test "the line that contradicts its clue may have no wrong mark, while another has one" {
-  puzzle = with_clues([[1, 1], [1, 1]], [[1], [1], [], [2]], "##.. ...x")
+  puzzle = half_settled("##.. ...x")
   text = "The shading in columns 1 to 2 is 2 cells long, but the clue's longest run is 1."
   expect send(puzzle, 130) == concat([[1, 0, 0, 3, 0], text])
   expect send(puzzle, 131) == concat([[1, 0, 0, 3, 0, 1], [1, 3, 1], text])
@@ -312,45 +330,38 @@ test "a column may have wrong marks of both kinds" {
 
 test "detail 131 lists no mark on a cell that isn't settled" {
   text = "You've shaded 1 cell, but the clue asks for 0."
-  expect send(with_clues([[1, 1], [1, 1]], [[1], [1], [], [2]], "#.#. ...x"), 131)
+  expect send(half_settled("#.#. ...x"), 131)
     == concat([[1, 1, 2, 1, 0, 2], [0, 2, 2], [1, 3, 1], text])
-  expect ask("#x x#", "## ..", 131)
-    == concat([[1, 0, 0, 1, 0, 0], "You've shaded 2 cells, but the clue asks for 1."])
+  expect ask("#x x#", "## ..", 131) == concat([[1, 0, 0, 1, 0, 0], two_are_shaded])
 }
 
 // Wrong marks that no line shows.
 
 test "a check reports a wrong mark that an unchecked hint builds on" {
-  (marks, text) = ("... #.. ...", "This row has 1 wrong mark, of 1 in the grid.")
+  marks = "... #.. ..."
   expect ask(tee, marks, 128) == [5]
-  expect ask(tee, marks, 129) == concat([[5, 0, 1, 1, 0], text])
-  expect ask(tee, marks, 130) == concat([[5, 0, 1, 1, 1], [0, 2], text])
+  expect ask(tee, marks, 129) == concat([[5, 0, 1, 1, 0], one_wrong_of_one])
+  expect ask(tee, marks, 130) == concat([[5, 0, 1, 1, 1], [0, 2], one_wrong_of_one])
   expect ask(tee, marks, 2) == concat([[0, 0, 1, 2, 2], [1, 2], [2, 2], one_is_shaded])
 }
 
 test "a check lists the topmost row's wrong marks, and counts the grid's" {
-  puzzle = with_clues([[3], [2], [], [1]], [[1, 1], [2], [1], [1]], ".... x..# .... .#..")
-  expect send(puzzle, 130)
-    == concat([[5, 0, 1, 2, 2], [0, 1], [3, 2], "This row has 2 wrong marks, of 3 in the grid."])
+  expect send(three_wrong_marks, 130)
+    == concat([[5, 0, 1, 2, 2], [0, 1], [3, 2], two_wrong_of_three])
 }
 
 test "detail 131 lists the wrong marks of every row" {
-  expect ask(tee, "... #.. ...", 131)
-    == concat([[5, 0, 1, 1, 0, 1], [1, 0, 2], "This row has 1 wrong mark, of 1 in the grid."])
-
-  puzzle = with_clues([[3], [2], [], [1]], [[1, 1], [2], [1], [1]], ".... x..# .... .#..")
-  text = "This row has 2 wrong marks, of 3 in the grid."
-  expect send(puzzle, 131) == concat([[5, 0, 1, 2, 0, 3], [1, 0, 1], [1, 3, 2], [3, 1, 2], text])
+  expect ask(tee, "... #.. ...", 131) == concat([[5, 0, 1, 1, 0, 1], [1, 0, 2], one_wrong_of_one])
+  expect send(three_wrong_marks, 131)
+    == concat([[5, 0, 1, 2, 0, 3], [1, 0, 1], [1, 3, 2], [3, 1, 2], two_wrong_of_three])
 }
 
 // Dead ends.
 
 test "a slip on a cell that isn't settled can be a dead end" {
-  rows: List<List<Length>> = [[1], [1, 1], [1, 1], [2]]
-  columns: List<List<Length>> = [[1, 1], [2], [1], [2]]
-  expect send(with_clues(rows, columns, "#... .... .... ...."), each(128, 129, 130)) == [6]
-  expect send(with_clues(rows, columns, "..#. .... .... ...."), 130)
-    == concat([[0, 0, 0, 2, 3], [0, 2], [1, 2], [3, 2], one_is_shaded, one_is_unconfirmed])
+  expect send(dead_end, each(128, 129, 130)) == [6]
+  expect send(unsettled("..#. .... .... ...."), 130)
+    == concat([[0, 0, 0, 2, 3], [0, 2], [1, 2], [3, 2], one_is_shaded, warning(1)])
 }
 
 test "clues may have no picture and yet not clash, so that either mark is a dead end" {
@@ -366,7 +377,7 @@ test "clues may have no picture and yet not clash, so that either mark is a dead
 
 test "clues that clash are reported ahead of a contradiction" {
   marks = each(".. ..", ".. #.")
-  expect send(with_clues([[2], []], [[2], []], marks), each(128, 129, 130, 131)) == [7]
+  expect send(clashing(marks), each(128, 129, 130, 131)) == [7]
 }
 
 test "a check doesn't blame a line of mine for a misprint, though an unchecked request does" {
@@ -379,12 +390,12 @@ test "a check doesn't blame a line of mine for a misprint, though an unchecked r
 }
 
 test "clues clash if their totals differ, though no line shows it" {
-  puzzle = with_clues([[1], [1], [1]], [[1], [1]], ".. .. ..")
+  puzzle = unequal_totals(".. .. ..")
   expect send(puzzle, 128) == [7] and send(puzzle, 0) == [3]
 
   // Each of these has a contradiction too.
   detail: u8 = each(128, 129, 130, 131)
-  expect send(with_clues([[1], [1], [1]], [[1], [1]], "## .. .."), detail) == [7]
+  expect send(unequal_totals("## .. .."), detail) == [7]
   expect send(with_clues([[1], [1], [1], []], [[1], [1]], ".. .. .. #."), detail) == [7]
 }
 
@@ -431,14 +442,13 @@ test "detail 131 differs from 130 only in its list, which is the tutor's" {
 
 test "for any other status, detail 131 gets the reply of 130" {
   text = "Only the 1st run (3) is left, and there's just room for it in columns 1 to 3."
-  rows: List<List<Length>> = [[1], [1, 1], [1, 1], [2]]
   detail: u8 = each(130, 131)
   expect ask(tee, "... ... ...", detail) == concat([[0, 0, 0, 3, 3], [0, 1], [1, 1], [2, 1], text])
   expect ask(tee, "### .#. .#.", detail) == [2]
   expect ask("#x x#", "#. .#", detail) == [2]
   expect ask("#x x#", ".. ..", detail) == [3]
-  expect send(with_clues(rows, [[1, 1], [2], [1], [2]], "#... .... .... ...."), detail) == [6]
-  expect send(with_clues([[2], []], [[2], []], ".. .."), detail) == [7]
+  expect send(dead_end, detail) == [6]
+  expect send(clashing(".. .."), detail) == [7]
 }
 
 // Lists that are cut short.
