@@ -49,8 +49,9 @@ fn answer(socket: net.Socket, datagram: Datagram) {
   _ = Udp.reply(socket, datagram.sender, bytes)
 }
 
-// Gives each datagram a task, so that a panic costs only that reply. Returns true if it was
-// canceled, and false if the socket failed.
+// `answer` is proved to end without a panic, but not to be quick, and the proof takes the socket's
+// calls on trust. So each datagram gets a task with a limit on its CPU time, which costs only that
+// reply if it's stopped. Returns true if it was canceled, and false if the socket failed.
 fn serve(socket: net.Socket) -> Bool {
   tasks.workers<Datagram>(
     limits: tasks.request_limits,

@@ -102,7 +102,9 @@ fn forced_cells(line: Line, cells: [Cell]) -> List<Reveal> {
   forced
 }
 
-// A technique only chooses among the forced cells, so a slip in one can't reveal a wrong cell.
+// Gathers the first cell that the technique finds, and the others that it finds for the same
+// reason. `deduce` is proved to give sound values, so `forced` isn't a safeguard. It saves trying
+// the cells where no technique could find anything.
 fn step_by(technique: Technique, study: Study, forced: [Reveal]) -> Step? {
   proved require forced.size <= max_size, misses_no_cell(forced, study.line)
   proved require every cell in forced { follows(study.line, cell.at, cell.value) }

@@ -4,7 +4,8 @@ import ./model
 import ./samples
 import ./tutor
 
-// A step only reveals what the solver confirms, so this is what shows that the reasons are sound.
+// `deduce` is proved to give sound values, but no claim covers its reasons. This adds that a reason
+// names the right runs, and tries the values on the model's solutions in place of the claims' own.
 fn expect_sound_reasons(line: Line) {
   cells = solver.solve(line) else return
   if not line.marks.has(:unknown) { return }

@@ -1,6 +1,6 @@
-// A slow, plain account of which hint to give, written from PROTOCOL.md and NOTES.md. It answers in
-// the server's types, but calls nothing of the server's, so it notices a technique that misses
-// cells.
+// A slow, plain account of which hint to give and of what a check finds, written from PROTOCOL.md
+// and NOTES.md. It answers in the server's types, but calls nothing of the server's, so it notices
+// a technique that misses cells, or a check that misses a mistake.
 import ./advice { Advice }
 import ./check { Mistake, Verdict }
 import ./device { clue_of }

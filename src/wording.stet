@@ -1,13 +1,15 @@
 // Puts reasons into plain English, in ASCII. Players count rows, columns and runs from 1.
 
 import ./fault { Fault }
-import ./line { Count, Position, Span }
+import ./line { Count, Position, Span, max_size }
 import ./open_part { Run, Side }
 import ./puzzle { Axis }
+import ./request
 import ./technique { Reason }
 
-// This leaves room in a reply for a whole line of revealed cells.
-const max_text_size = 298
+// The shortest request has to have room for a reply with this much English, after the 14 bytes that
+// come before the cells and 2 bytes for each cell of a whole line. That's 512 - 14 - 200 = 298.
+const max_text_size = request.min_size - 14 - 2 * max_size
 
 // `axis` is the direction of the line that's being explained. `unconfirmed` is the number of marks
 // that a check couldn't confirm, and none if there was no check.

@@ -44,7 +44,7 @@ fn send(port: net.Port, datagram: [u8]) -> net.Socket {
 }
 
 // `expected` starts at the reply's status.
-fn check_reply(socket: net.Socket, id: Int, expected: [u8]) {
+fn expect_reply(socket: net.Socket, id: Int, expected: [u8]) {
   reply = tasks.limit_waits(20s, () => {
     var bytes = List<u8>()
     if Udp.receive(socket, edit bytes, 65_535) is not :ok(_, _) { panic("there was no reply") }
@@ -56,39 +56,39 @@ fn check_reply(socket: net.Socket, id: Int, expected: [u8]) {
   }
 }
 
-fn check_largest_requests(port: net.Port) {
+fn test_largest_requests(port: net.Port) {
   // The longest reply reveals a whole row.
   var whole_row: List<u8> = [0, 0, 0, 3, 100]
   for column in 0..100 { whole_row.extend([u8(column), 1]) }
-  check_reply(send(port, request(1, 2, 100, largest_puzzle([100]))), 1, whole_row)
+  expect_reply(send(port, request(1, 2, 100, largest_puzzle([100]))), 1, whole_row)
 
   // These are the longest clues, in the largest datagram that IPv4 carries.
   var padded = request(2, 2, 100, largest_puzzle(List.filled(50, u8(1))))
   padded.grow_to(65_507, 0)
-  check_reply(send(port, padded), 2, [3])
+  expect_reply(send(port, padded), 2, [3])
 
-  check_reply(send(port, request(3, 2, 255, List.filled(60_000, u8(0)))), 3, [4, 4])
+  expect_reply(send(port, request(3, 2, 255, List.filled(60_000, u8(0)))), 3, [4, 4])
 }
 
-fn check_a_row_of_wrong_marks(port: net.Port) {
+fn test_a_row_of_wrong_marks(port: net.Port) {
   var whole_row: List<u8> = [1, 0, 0, 2, 100]
   for column in 0..100 { whole_row.extend([u8(column), 1]) }
-  check_reply(send(port, request(5, 130, 100, largest_puzzle([100], 0b10_10_10_10))), 5, whole_row)
+  expect_reply(send(port, request(5, 130, 100, largest_puzzle([100], 0b10_10_10_10))), 5, whole_row)
 }
 
 // Every cell is crossed, and should be shaded.
-fn check_a_grid_of_wrong_marks(port: net.Port, padded_to: Int, listed: u16) {
+fn test_a_grid_of_wrong_marks(port: net.Port, padded_to: Int, listed: u16) {
   var datagram = request(6, 131, 100, largest_puzzle([100], 0b10_10_10_10))
   datagram.grow_to(padded_to, 0)
   var expected = concat([[1, 0, 0, 2], listed.be_bytes()])
   for at in 0..listed { expected.extend([u8(at / 100), u8(at % 100), 1]) }
   expected.extend("The clue asks for 100 cells, but your crosses leave 0.")
-  check_reply(send(port, datagram), 6, expected)
+  expect_reply(send(port, datagram), 6, expected)
 }
 
 // Each line has one shaded cell, so nothing is settled. All but the last of the diagonal is shaded,
 // and every other cell is crossed.
-fn check_a_grid_of_unconfirmed_marks(port: net.Port) {
+fn test_a_grid_of_unconfirmed_marks(port: net.Port) {
   var puzzle = largest_puzzle([1], 0b10_10_10_10)
   marks_at = puzzle.size - 100 * 25
   for row in 0..99 {
@@ -102,11 +102,11 @@ fn check_a_grid_of_unconfirmed_marks(port: net.Port) {
     " The check couldn't confirm 9999 of your marks.",
   ])
 
-  check_reply(send(port, request(7, 131, 100, puzzle)), 7, expected)
+  expect_reply(send(port, request(7, 131, 100, puzzle)), 7, expected)
 }
 
 // Checks cost the most at the density where pictures can only just be solved a line at a time.
-fn check_time_of_checks(port: net.Port, detail: u8, size: u8, density: F64, limit: Duration) {
+fn test_time_of_checks(port: net.Port, detail: u8, size: u8, density: F64, limit: Duration) {
   var rng = random.new(1)
   for id in 0..20 {
     datagram = request(id, detail, size, random_puzzle(edit rng, size, density))
@@ -114,7 +114,7 @@ fn check_time_of_checks(port: net.Port, detail: u8, size: u8, density: F64, limi
     // The machine may be busy with other work, so a slow check gets a few tries.
     for attempt in 1..=3 {
       start = Clock.monotonic()
-      check_reply(send(port, datagram), id, [0])
+      expect_reply(send(port, datagram), id, [0])
       time = Clock.monotonic() - start
       if time < limit { break }
       if attempt == 3 { panic("checking {size} by {size} took {time}") }
@@ -122,15 +122,15 @@ fn check_time_of_checks(port: net.Port, detail: u8, size: u8, density: F64, limi
   }
 }
 
-fn check_many_devices(port: net.Port) {
+fn test_many_devices(port: net.Port) {
   devices = List.filled_by(100, id => send(port, request(id, 0, 1, one_cell)))
-  for id, device in devices { check_reply(device, id, [0, 0, 0]) }
+  for id, device in devices { expect_reply(device, id, [0, 0, 0]) }
 }
 
 // On a stream, reading nothing would mean that the socket had closed.
-fn check_empty_datagram(port: net.Port) {
+fn test_empty_datagram(port: net.Port) {
   Udp.close(send(port, []))
-  check_reply(send(port, request(4, 0, 1, one_cell)), 4, [0, 0, 0])
+  expect_reply(send(port, request(4, 0, 1, one_cell)), 4, [0, 0, 0])
 }
 
 fn main() {
@@ -141,17 +141,17 @@ fn main() {
     else panic("the server didn't start")
   if Exec.stream(server, :output)?.next() is none { panic("the server didn't start") }
 
-  check_empty_datagram(port)
-  check_largest_requests(port)
-  check_a_row_of_wrong_marks(port)
-  check_a_grid_of_wrong_marks(port, padded_to: 2912, listed: 947)
-  check_a_grid_of_wrong_marks(port, padded_to: 65_507, listed: 10_000)
-  check_a_grid_of_unconfirmed_marks(port)
+  test_empty_datagram(port)
+  test_largest_requests(port)
+  test_a_row_of_wrong_marks(port)
+  test_a_grid_of_wrong_marks(port, padded_to: 2912, listed: 947)
+  test_a_grid_of_wrong_marks(port, padded_to: 65_507, listed: 10_000)
+  test_a_grid_of_unconfirmed_marks(port)
   for detail in 130..=131 {
-    check_time_of_checks(port, u8(detail), 30, 0.55, 50ms)
-    check_time_of_checks(port, u8(detail), 100, 0.64, 2s)
+    test_time_of_checks(port, u8(detail), 30, 0.55, 50ms)
+    test_time_of_checks(port, u8(detail), 100, 0.64, 2s)
   }
 
-  check_many_devices(port)
+  test_many_devices(port)
   if exec.stop(server, :term, 10s) is not :exited(0) { panic("the server didn't stop cleanly") }
 }
