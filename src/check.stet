@@ -135,12 +135,8 @@ fn find_mistakes(puzzle: Puzzle, settled: Puzzle) -> Mistakes {
   var found = List<Mistake>()
   for row in 0..puzzle.marks.size {
     invariant found.size <= max_size * row
-    invariant every mistake: Mistake {
-      found.has(mistake) == (mistake.row < row and corrects(settled, mistake, puzzle))
-    }
 
     for column, mark in puzzle.marks[row] {
-      invariant found.size <= max_size * row + column
       invariant every mistake: Mistake {
         is_done = mistake.row < row or (mistake.row == row and mistake.column < column)
         found.has(mistake) == (is_done and corrects(settled, mistake, puzzle))

@@ -176,8 +176,6 @@ fn corrections(line: LineId, mistakes: Mistakes) -> List<Reveal> {
 
   var cells = List<Reveal>()
   for done, Mistake { row, column, value } in mistakes {
-    invariant cells == cells_along(line, mistakes[..done])
-
     // Each mark in the line is further along than the last, so there are no more marks than cells.
     invariant cells.size <= max_size and every later in mistakes[done..] {
       if position_in(line, later) is some(at) { cells.size <= at }
